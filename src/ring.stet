@@ -1,0 +1,45 @@
+// One turn of the scanner's head, and its bytes. README.md gives the layout.
+
+must not panic
+
+// The angle from the scanner's upward axis, in tenths of a degree.
+pub const straight_down = 1800
+pub type PolarAngle = u16 where it <= straight_down
+
+// The readings are distances in millimeters, at evenly spaced azimuths around a full turn. The
+// first was taken `start` of those steps from the scanner's x axis.
+pub data Ring { polar_angle: PolarAngle, start: u16, readings: List<u32> }
+  where start < readings.size
+
+const head_size = 4
+const reading_size = 4
+
+pub fn encoded_size(reading_count: u16) -> Size { head_size + reading_size * Int(reading_count) }
+
+// Returns none unless the bytes are exactly one ring.
+pub fn decode(bytes: [u8]) -> Ring? {
+  claim (result is not none) == is_well_formed(bytes)
+  claim if result is some(ring) { encode(ring) == bytes }
+
+  if bytes.size < head_size or bytes.size % reading_size != 0 { return none }
+  polar_angle = try PolarAngle.of(bytes.load_le16(0))
+  start = bytes.load_le16(2)
+  readings = bytes[head_size..].load_le32s(reading => reading)
+  if start >= readings.size { return none }
+  Ring { polar_angle, start, readings }
+}
+
+pub spec fn is_well_formed(bytes: [u8]) -> Bool {
+  bytes.size >= 4
+    and bytes.size % 4 == 0
+    and little_endian(bytes[..2]) <= 1800
+    and little_endian(bytes[2..4]) < bytes.size / 4 - 1
+}
+
+pub fn encode(ring: Ring) -> List<u8> {
+  var bytes = List<u8>()
+  bytes.put_le16(ring.polar_angle)
+  bytes.put_le16(ring.start)
+  bytes.put_le32s(ring.readings, reading => reading)
+  bytes
+}

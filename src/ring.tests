@@ -1,0 +1,17 @@
+test "the format, worked by hand" {
+  ring = Ring { polar_angle: 900, start: 1, readings: [1, 0x0403_0201] }
+  bytes: List<u8> = [0x84, 3, 1, 0, 1, 0, 0, 0, 1, 2, 3, 4]
+  expect encode(ring) == bytes
+  expect decode(bytes) == ring
+}
+
+test "a ring survives a round trip" (ring: Ring) { expect decode(encode(ring)) == ring }
+
+test "bytes that aren't a ring are refused" {
+  expect decode([]) is none
+  expect decode([0, 0, 0, 0]) is none                 // There are no readings.
+  expect decode([0, 0, 0, 0, 1, 0, 0, 0, 1]) is none  // The second reading is incomplete.
+  expect decode([0, 0, 1, 0, 1, 0, 0, 0]) is none     // It starts past its last step.
+  expect decode([0x09, 7, 0, 0, 1, 0, 0, 0]) is none  // It's at 180.1 degrees.
+  expect decode([0x08, 7, 0, 0, 1, 0, 0, 0]) is not none
+}
