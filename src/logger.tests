@@ -1,0 +1,67 @@
+// Plays the scanner's logger, for the other tests.
+import ./ring { Ring }
+import ./scan { Header, Position, Scan, Tilt }
+
+pub const level = Tilt { yaw: 0, pitch: 0, roll: 0 }
+pub const origin = Position { east: 0, north: 0, elevation: 0 }
+
+// Returns the file that the logger would write.
+pub fn file_of(header: Header, rings: [Ring]) -> List<u8> {
+  var bytes = copy "CAVS".bytes
+  bytes.put_le16(1)
+  bytes.put_le16(header.readings_per_ring)
+  Position { east, north, elevation } = header.position
+  for coordinate in [east, north, elevation] { bytes.put_le64(u64.wrap(coordinate)) }
+  Tilt { yaw, pitch, roll } = header.tilt
+  for angle in [yaw, pitch, roll] { bytes.put_le32(u32.wrap(angle)) }
+  for each in rings { bytes.extend(ring.encode(each)) }
+
+  length = bytes.size + 12
+  bytes.extend("CEND")
+  bytes.put_le32(u32(length))
+  bytes.put_le32(u32(rings.size))
+  bytes
+}
+
+// A regular octahedron around the origin, whose volume is 4/3 of the radius cubed.
+pub fn octahedron(radius_mm: u32) -> Scan {
+  polar_angles: List<ring.PolarAngle> = [0, 900, 1800]
+  Scan {
+    header: Header { readings_per_ring: 4, position: origin, tilt: level },
+    rings: polar_angles.map(polar_angle => {
+      Ring { polar_angle, start: 0, readings: List.filled(4, radius_mm) }
+    }),
+  }
+}
+
+pub fn octahedron_file(radius_mm: u32) -> List<u8> {
+  Scan { header, rings } = octahedron(radius_mm)
+  file_of(header, rings)
+}
+
+type SampleSize = u16 where 3 <= it <= 9
+
+// Generated values from which `to_scan` can make any small scan.
+pub data Sample {
+  readings_per_ring: SampleSize,
+  position: Position,
+  tilt: Tilt,
+  polar_angles: [ring.PolarAngle; 5],
+  starts: [u8; 5],
+  readings: [[u32; 9]; 5],
+}
+
+pub fn Sample.to_scan(self) -> Scan {
+  var polar_angles = @polar_angles.sorted()
+  polar_angles.dedup()
+  if polar_angles.size == 1 { polar_angles = [450, 1350] }
+  count = @readings_per_ring
+  Scan {
+    header: Header { readings_per_ring: count, position: @position, tilt: @tilt },
+    rings: List.filled_by(polar_angles.size, i => Ring {
+      polar_angle: polar_angles[i],
+      start: u16(@starts[i]) % count,
+      readings: copy @readings[i][..count],
+    }),
+  }
+}

@@ -1,0 +1,154 @@
+// Decodes a scan file: a header, the rings, and a trailer. README.md gives the layout.
+
+must not panic
+
+import ./ring { Ring }
+
+pub const header_size = 44
+pub const trailer_size = 12
+const header_mark = "CAVS"
+const trailer_mark = "CEND"
+const version = 1
+
+// Fewer than these can't enclose a void.
+const min_readings = 3
+const min_rings = 2
+
+// No valid file is larger, since each ring has a polar angle of its own.
+pub const max_file_size =
+  header_size + (ring.straight_down + 1) * ring.encoded_size(u16.max_value()) + trailer_size
+
+// In millimeters. The range is far wider than any map grid, and floats are still precise in it.
+pub type Coordinate = Int where -1_000_000_000_000 <= it <= 1_000_000_000_000
+pub data Position { east: Coordinate, north: Coordinate, elevation: Coordinate }
+
+// In thousandths of a degree.
+pub data Tilt { yaw: i32, pitch: i32, roll: i32 }
+
+pub data Header { readings_per_ring: u16, position: Position, tilt: Tilt }
+  where readings_per_ring >= min_readings
+
+// The rings go from the top down.
+pub data Scan { header: Header, rings: List<Ring> }
+  where rings.size >= min_rings,
+    every ring in rings { ring.readings.size == header.readings_per_ring }
+
+data Trailer { length: u32, ring_count: u32 }
+
+// Why a file isn't a scan. Rings are numbered from 1.
+pub type Defect =
+  | no_trailer
+  | wrong_length(stated: u32, actual: Size)
+  | wrong_ring_count(stated: u32, actual: Size)
+  | no_header
+  | unknown_version(u16)
+  | too_few_readings
+  | position_out_of_range
+  | partial_ring
+  | too_few_rings
+  | bad_ring(number: Size)
+  | ring_out_of_order(number: Size)
+  | too_large
+
+pub Defect is Shown {
+  fn text(self) -> LogLine {
+    match self {
+      :no_trailer => "it doesn't end with a trailer"
+      :wrong_length(stated, actual) => "the trailer says {stated} bytes, but there are {actual}"
+      :wrong_ring_count(stated, actual) => "the trailer says {stated} rings, but there are {actual}"
+      :no_header => "it doesn't start with a header"
+      :unknown_version(number) => "version {number} of the format isn't supported"
+      :too_few_readings => "its rings have fewer than {min_readings} readings"
+      :position_out_of_range => "the scanner's position is out of range"
+      :partial_ring => "the last ring is incomplete"
+      :too_few_rings => "it has fewer than {min_rings} rings"
+      :bad_ring(number) => "ring {number} has an impossible polar angle or start"
+      :ring_out_of_order(number) => "ring {number} isn't below the one before it"
+      :too_large => "it's larger than any scan"
+    }
+  }
+}
+
+pub fn decode(bytes: [u8]) -> Scan fails Defect {
+  claim if succeeds { trailer_agrees(bytes, result) }
+
+  trailer = decode_trailer(bytes)
+  if trailer.length != bytes.size { fail :wrong_length(trailer.length, bytes.size) }
+
+  body = bytes[..bytes.size - trailer_size]
+  header = decode_header(body)
+  rings = decode_rings(body[header_size..], header.readings_per_ring)
+  if trailer.ring_count != rings.size { fail :wrong_ring_count(trailer.ring_count, rings.size) }
+  if rings.size < min_rings { fail :too_few_rings }
+  Scan { header, rings }
+}
+
+// Whether the file's last two numbers are its length and how many rings were read, and those rings
+// account for every byte between the header and the trailer.
+pub spec fn trailer_agrees(bytes: [u8], scan: Scan) -> Bool {
+  bytes.size == 44 + scan.rings.size * (4 + 4 * scan.header.readings_per_ring) + 12
+    and little_endian(bytes[bytes.size - 8..bytes.size - 4]) == bytes.size
+    and little_endian(bytes[bytes.size - 4..]) == scan.rings.size
+}
+
+fn decode_trailer(bytes: [u8]) -> Trailer fails Defect {
+  if bytes.size < trailer_size { fail :no_trailer }
+  trailer = bytes[bytes.size - trailer_size..]
+  if not trailer.starts_with(trailer_mark) { fail :no_trailer }
+  Trailer { length: trailer.load_le32(4), ring_count: trailer.load_le32(8) }
+}
+
+fn decode_header(bytes: [u8]) -> Header fails Defect {
+  claim if succeeds { bytes.size >= header_size }
+
+  if bytes.size < header_size or not bytes.starts_with(header_mark) { fail :no_header }
+  if bytes.load_le16(4) != version { fail :unknown_version(bytes.load_le16(4)) }
+  readings_per_ring = bytes.load_le16(6)
+  if readings_per_ring < min_readings { fail :too_few_readings }
+
+  position = Position {
+    east: coordinate(bytes.load_le64(8)),
+    north: coordinate(bytes.load_le64(16)),
+    elevation: coordinate(bytes.load_le64(24)),
+  }
+
+  tilt = Tilt {
+    yaw: i32.wrap(bytes.load_le32(32)),
+    pitch: i32.wrap(bytes.load_le32(36)),
+    roll: i32.wrap(bytes.load_le32(40)),
+  }
+
+  Header { readings_per_ring, position, tilt }
+}
+
+fn coordinate(twos_complement: u64) -> Coordinate fails Defect {
+  Coordinate.of(Int.wrap(twos_complement)) else fail :position_out_of_range
+}
+
+fn decode_rings(bytes: [u8], readings_per_ring: u16) -> List<Ring> fails Defect {
+  claim if succeeds {
+    bytes.size == result.size * ring.encoded_size(readings_per_ring)
+  }
+
+  claim if succeeds {
+    every each in result { each.readings.size == readings_per_ring }
+  }
+
+  ring_size = ring.encoded_size(readings_per_ring)
+  var rings = List<Ring>(), rest = bytes
+  while not rest.is_empty() {
+    invariant bytes.size == rings.size * ring_size + rest.size
+
+    if rest.size < ring_size { fail :partial_ring }
+    number = rings.size + 1
+    next = ring.decode(rest[..ring_size]) else fail :bad_ring(number)
+    if rings.last() is some(above) and next.polar_angle <= above.polar_angle {
+      fail :ring_out_of_order(number)
+    }
+
+    rings.push(next)
+    rest = rest[ring_size..]
+  }
+
+  rings
+}
