@@ -43,3 +43,14 @@ pub fn encode(ring: Ring) -> List<u8> {
   bytes.put_le32s(ring.readings, reading => reading)
   bytes
 }
+
+// Returns the same ring, starting at the scanner's x axis.
+pub fn Ring.aligned(self) -> Ring {
+  claim result.polar_angle == @polar_angle and result.start == 0
+  claim result.readings
+    == @readings[@readings.size - @start..] + @readings[..@readings.size - @start]
+
+  var readings = copy @readings
+  readings.rotate_left(readings.size - @start)
+  Ring { polar_angle: @polar_angle, start: 0, readings }
+}

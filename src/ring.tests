@@ -15,3 +15,8 @@ test "bytes that aren't a ring are refused" {
   expect decode([0x09, 7, 0, 0, 1, 0, 0, 0]) is none  // It's at 180.1 degrees.
   expect decode([0x08, 7, 0, 0, 1, 0, 0, 0]) is not none
 }
+
+test "aligning a ring puts the reading at the x axis first" {
+  expect Ring { polar_angle: 5, start: 1, readings: [10, 20, 30] }.aligned()
+    == Ring { polar_angle: 5, start: 0, readings: [30, 10, 20] }
+}

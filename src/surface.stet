@@ -1,0 +1,75 @@
+// Turns a scan's rings into a closed surface of triangles, in mine coordinates.
+import vectors { Vec2, Vec3, vec3 }
+import extra/space { Pose, Quat }
+import ./ring { Ring }
+import ./scan { Header, Scan, Tilt }
+
+// x is east, y is north and z is up, in meters.
+pub type Point = Vec3<F64>
+
+// The triangles are made as they're visited, since they'd take many times the scan's memory. Every
+// ring here starts at the scanner's x axis, so nothing that follows can depend on where it began.
+pub type Surface { header: Header, rings: List<Ring> }
+
+pub fn Surface.of(scan: Scan) -> Surface {
+  Surface { header: scan.header, rings: scan.rings.map(ring => ring.aligned()) }
+}
+
+pub fn Surface.scanner(self) -> Point {
+  position = @header.position
+  vec3(meters(position.east), meters(position.north), meters(position.elevation))
+}
+
+// Visits each triangle. Its corners go counterclockwise as seen from the rock. Every corner lies on
+// a ray from the scanner, and the rays keep their order, so no triangle hides another from there.
+pub fn Surface.each_triangle(self, visit: fn(Point, Point, Point)) {
+  pose = Pose { turn: rotation(@header.tilt), at: @scanner() }
+  count = Int(@header.readings_per_ring)
+  azimuths = List.filled_by(count, i => space.direction_from_degrees(360.0 * F64(i) / F64(count)))
+
+  // Each end is closed by a fan around a point on the scanner's axis, level with the ring. If the
+  // rings all lie to one side of the scanner, the fan at the other end meets at the scanner itself.
+  top = pose.transform_point(vec3(0.0, 0.0, max(mean_height(@rings[0]), 0.0)))
+  bottom = pose.transform_point(vec3(0.0, 0.0, min(mean_height(@rings[@rings.size - 1]), 0.0)))
+
+  var above = wall_points(@rings[0], azimuths, pose)
+  for i in 0..count { visit(top, above[i], above[(i + 1) % count]) }
+  for ring in @rings[1..] {
+    below = wall_points(ring, azimuths, pose)
+    for i in 0..count {
+      next = (i + 1) % count
+      visit(above[i], below[i], below[next])
+      visit(above[i], below[next], above[next])
+    }
+
+    above = below
+  }
+
+  for i in 0..count { visit(bottom, above[(i + 1) % count], above[i]) }
+}
+
+fn meters(millimeters: Int) -> F64 { F64(millimeters) / 1000.0 }
+
+fn rotation(tilt: Tilt) -> Quat<F64> {
+  Quat.from_euler(:zyx, radians(tilt.yaw), radians(tilt.pitch), radians(tilt.roll))
+}
+
+fn radians(millidegrees: i32) -> F64 { (F64(millidegrees) / 1000.0).to_radians() }
+
+// Returns the cosine and the sine of a ring's polar angle.
+fn polar_direction(ring: Ring) -> Vec2<F64> {
+  space.direction_from_degrees(F64(ring.polar_angle) / 10.0)
+}
+
+// Returns how far a ring is above the scanner, along the scanner's axis.
+fn mean_height(ring: Ring) -> F64 {
+  total = ring.readings.sum(reading => Int(reading))
+  meters(total) / F64(ring.readings.size) * polar_direction(ring).x
+}
+
+fn wall_points(ring: Ring, azimuths: [Vec2<F64>], pose: Pose<F64>) -> List<Point> {
+  Vec2 { x: up, y: outward } = polar_direction(ring)
+  List.filled_by(azimuths.size, i => {
+    pose.transform_point(Vec3.of(azimuths[i] * outward, up) * meters(ring.readings[i]))
+  })
+}
