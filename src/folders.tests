@@ -1,0 +1,48 @@
+import file_details
+import system { FakeDisk }
+
+const folders = Folders { drop: "drop", archive: "archive", rejects: "rejects" }
+
+with Fs, Disk, FileInfo, FileControl = FakeDisk.new()
+
+fn deliver(name: Str, contents: Str) -> Arrival {
+  io.make_folders("drop")
+  io.save("drop/{name}", contents)
+  folders.arrivals().first_where(arrival => arrival.name == name) else panic("it was just saved")
+}
+
+test "folders, links and temporary files aren't arrivals" {
+  for name in ["a.cav", ".b.cav", "c.cav~", "old/d.cav"] { Fs.files["drop/{name}"] = [] }
+  file_details.make_symlink("a.cav", "drop/link")
+  expect folders.arrivals().map(arrival => arrival.name) == ["a.cav"]
+}
+
+test "a name that's taken gets a number, and nothing is replaced" {
+  expect folders.move_out(deliver("a", "first"), :archive) == "a"
+  expect folders.move_out(deliver("a", "second"), :archive) == "a.2"
+  expect folders.move_out(deliver("a", "third"), :archive) == "a.3"
+  expect folders.move_out(deliver("a", "fourth"), :rejects) == "a"
+  expect io.read_text("archive/a") == "first" and io.read_text("archive/a.2") == "second"
+  expect io.list_names("drop").is_empty()
+}
+
+test "the longest name can get a number too" {
+  name = "x".repeat(255)
+  expect folders.move_out(deliver(name, "first"), :archive) == name
+  expect folders.move_out(deliver(name, "second"), :archive) == "{"x".repeat(230)}.2"
+}
+
+test "a file that was replaced since it was listed stays" {
+  listed = deliver("a", "first")
+  _ = deliver("a", "second")
+  expect folders.move_out(listed, :archive) is none
+  expect FileControl.rename_new_in never called
+}
+
+test "a file that's open for writing stays" {
+  listed = deliver("a", "first")
+  file = io.open_to_write("drop/a")
+  expect folders.move_out(listed, :archive) is none
+  file.close()
+  expect folders.move_out(listed, :archive) == "a"
+}
