@@ -1,13 +1,14 @@
 // cavity-intake --drop FOLDER --archive FOLDER --rejects FOLDER --report FILE [--settle DURATION]
 //
-// Runs until it's signaled. It exits with 2 if the options are wrong, and with 1 if it can't watch
-// the drop folder.
+// Runs until it's signaled. It exits with 2 if the options are wrong, and with 1 if it can't
+// start, or can't go on watching the drop folder.
 import cli
 import io
 import sockets
 import tasks
 import ./folders { Folders }
 import ./intake { Intake }
+import ./report
 import ./watcher
 
 // Watches a folder for cavity scans, and reports each void's volume and bounding box.
@@ -31,16 +32,45 @@ type Settle = Duration where it > 0s, "has to be above zero"
 // How long the scan in hand has to finish after a signal. Cutting it off does no harm.
 const grace = 10s
 
+// Returns what's wrong with where the options put things, if anything.
+fn layout_mistake(intake: Intake) -> LogLine? {
+  Folders { drop, archive, rejects } = intake.folders
+
+  // The intake would take its own output for new scans.
+  if io.is_within(archive, drop) { return "--archive can't be in the drop folder" }
+  if io.is_within(rejects, drop) { return "--rejects can't be in the drop folder" }
+  if io.is_within(intake.report, drop) { return "--report can't be in the drop folder" }
+  if io.is_within(archive, rejects) and io.is_within(rejects, archive) {
+    return "--archive and --rejects can't be the same folder"
+  }
+
+  none
+}
+
+fn is_same_disk(first: Path, second: Path) -> Bool {
+  io.open(first).stat().device == io.open(second).stat().device
+}
+
 fn serve(intake: Intake, settle: Duration) -> u8 {
   Folders { drop, archive, rejects } = intake.folders
+  if layout_mistake(intake) is some(mistake) {
+    return cli.report(cli.invalid("cavity-intake", mistake))
+  }
 
   // The system releases the lock however this process ends, so it's never left stale.
   _lock = io.lock("{drop}/", 0s) catch io.Error { reason: :busy, .. } {
     return io.report(1, "cavity-intake: another intake is watching {drop.display()}")
   }
 
-  io.make_folders(archive)
-  io.make_folders(rejects)
+  // Trouble is better found now than when the first scan arrives, with nobody watching.
+  for folder in [archive, rejects] {
+    io.make_folders(folder)
+    if not is_same_disk(drop, folder) {
+      return io.report(1, "cavity-intake: {folder.display()} isn't on the drop folder's disk")
+    }
+  }
+
+  report.create_if_missing(intake.report)
   watcher.run(intake, settle)
   0
 }

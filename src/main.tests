@@ -1,8 +1,10 @@
 // These tests run the real main on a simulated machine. test/run.sh uses a real one.
 import file_details
 import io
+import sim
 import server/scenarios {
-  HostProcess, main_host, read_file, read_file_bytes, run_command, start_command, wait, write_file,
+  HostProcess, main_host, power_loss, read_file, read_file_bytes, run_command, start_command, wait,
+  write_file,
 }
 import ./logger { octahedron_file }
 
@@ -31,8 +33,8 @@ fn set_mode(path: Path, mode: Int) {
 
 // Returns the name and the volume from each of the report's lines.
 fn volumes() -> List<Text> {
-  report = read_file("report.csv") else return []
-  report.lines()[1..].map(line => line.split(',').list()[..2].join(" "))
+  text = read_file("report.csv") else return []
+  text.lines()[1..].map(line => line.split(',').list()[..2].join(" "))
 }
 
 fn miscounted_file() -> List<u8> {
@@ -86,7 +88,7 @@ test "a file that never gets its trailer is rejected after the settle time" with
     wait(59s)
     expect names_in("drop") == "a"
     wait(4s)
-    expect names_in("rejects") == "a" and read_file("report.csv") is none
+    expect names_in("rejects") == "a" and read_file("report.csv") == report.heading
   })
 }
 
@@ -109,5 +111,129 @@ test "a second intake on the same folder refuses to start" with scenarios {
     _ = start_intake()
     second = run_command(arguments)
     expect second.exit_code == 1 and second.stderr.contains("another intake is watching")
+  })
+}
+
+fn is_refused(options: Str, exit_code: Int, message: Str) -> Bool {
+  outcome = run_command(options)
+  outcome.exit_code == exit_code and outcome.stderr.contains(message)
+}
+
+test "options that can't work are refused at the start" with scenarios {
+  on_machine(() => {
+    write_file("drop/a", octahedron_file(3000))
+    expect is_refused("--drop drop --archive drop --rejects r --report f", 2, "--archive can't")
+    expect is_refused("--drop drop --archive a --rejects drop/r --report f", 2, "--rejects can't")
+    expect is_refused("--drop drop --archive a --rejects r --report drop/f", 2, "--report can't")
+    expect is_refused("--drop drop --archive a --rejects ./a --report f", 2, "the same folder")
+    expect is_refused("{arguments} --settle 0s", 2, "above zero")
+    expect is_refused("--drop typo --archive a --rejects r --report f", 1, "no such file")
+    expect is_refused("--drop drop --archive a --rejects r --report typo/f", 1, "no such file")
+    expect is_refused("--drop drop --archive /tmp/a --rejects r --report f", 1, "folder's disk")
+    expect names_in("drop") == "a"
+  })
+}
+
+test "the intake stops if the drop folder is removed" with scenarios {
+  on_machine(() => {
+    intake = start_intake()
+    main_host().run_function(() => io.remove_tree("drop") catch e { panic("{e}") })
+    expect intake.wait_for_exit(5s) == 1
+  })
+}
+
+// Whatever has happened, each file is somewhere, and a scan that has left the drop folder is in the
+// report.
+fn expect_nothing_lost() {
+  for (name, radius, line) in [("a", 3000, "a 36.000"), ("c", 6000, "c 288.000")] {
+    contents = octahedron_file(u32(radius))
+    if read_file_bytes("drop/{name}") != contents {
+      expect read_file_bytes("archive/{name}") == contents and volumes().has(line)
+    }
+  }
+
+  expect ["drop/b", "rejects/b"].any(path => read_file_bytes("./{path}") == miscounted_file())
+}
+
+test "through a kill, a power failure or a failing disk, each scan is reported once"
+    with scenarios {
+  files: List<(Text, List<u8>)> = [
+    ("drop/a", octahedron_file(3000)),
+    ("drop/b", miscounted_file()),
+    ("drop/c", octahedron_file(6000)),
+  ]
+
+  scenarios.run(
+    main,
+    autostart: false,
+    files: files.map(((name, bytes)) => (name[..], bytes[..])),
+    () => {
+      simulate(() => {
+        intake = start_command(arguments)
+        wait(1s)
+        intake.signal(:kill)
+      })
+
+      expect_nothing_lost()
+
+      // What the next run builds on has to survive a power failure too. That may undo a move whose
+      // sync failed, and then the run after it moves the file again.
+      for _ in 0..2 {
+        _ = start_intake()
+        wait(1s)  // Each simulated sync takes several milliseconds.
+        expect names_in("drop") == ""
+        power_loss()
+        expect_nothing_lost()
+        expect volumes().sorted() == ["a 36.000", "c 288.000"]
+      }
+    },
+  )
+}
+
+test "a scan that takes another's name at any moment is still reported" with scenarios {
+  on_machine(() => {
+    _ = start_intake()
+    write_file("drop/.next", octahedron_file(6000))
+    write_file("drop/a", octahedron_file(3000))
+    operation = each(1..=80)
+    (_, replaced) = sim.pause_at_file_operation(
+      operation,
+      1m,
+      () => wait(1s),
+      _ => {
+        main_host().run_function(() => io.rename("drop/.next", "drop/a") catch e { panic("{e}") })
+      },
+    )
+
+    if operation == 80 { expect replaced is none }  // So no operation was left out.
+    if replaced is none { return }
+    wait(5s)
+    expect names_in("drop") == "" and volumes().count(line => line.ends_with(" 288.000")) == 1
+    for name in names_in("archive").words() {
+      is_first = read_file_bytes("archive/{name}") == octahedron_file(3000)
+      expect volumes().has("a 36.000") or not is_first
+    }
+  })
+}
+
+test "two intakes can share a report and an archive" with scenarios {
+  on_machine(() => {
+    write_file("drop/a", octahedron_file(3000))
+    write_file("other/a", octahedron_file(6000))
+    operation = each(1..=120)
+    (_, second) = sim.pause_at_file_operation(
+      operation,
+      1s,
+      () => start_intake(),
+      _ => {
+        _ = start_command(arguments.replace("--drop drop", "--drop other"))
+        wait(500ms)
+      },
+    )
+
+    if operation == 120 { expect second is none }
+    if second is none { return }
+    wait(5s)
+    expect volumes().sorted() == ["a 288.000", "a 36.000"] and names_in("archive") == "a a.2"
   })
 }

@@ -29,6 +29,8 @@ fn three_places(number: F64) -> Text {
   if text == "-0.000" { "0.000" } else { text }
 }
 
+pub fn create_if_missing(path: Path) { io.update(path, report => copy (report else heading.bytes)) }
+
 // The line is on the disk when this returns. The file is replaced and not written in place, since
 // a power failure could then leave part of a line, and part of a volume looks like a whole one.
 pub fn append(path: Path, line: Str) {
