@@ -11,6 +11,19 @@ import ./intake { Intake }
 import ./report
 import ./watcher
 
+// Only `take_in` moves a file or adds a line, so its claims hold for the whole program.
+claim never uses Folders.move_out except [Intake.take_in]
+claim never uses report.append except [Intake.take_in]
+
+claim never uses files except [
+  files.read,
+  io.lock,
+  io.make_folders,
+  Folders.move_out,
+  report.append,
+  report.create_if_missing,
+]
+
 // Watches a folder for cavity scans, and reports each void's volume and bounding box.
 data Options {
   drop: cli.File,       // where the logger writes its scans
