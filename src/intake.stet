@@ -34,8 +34,10 @@ pub fn Intake.take_in(self, arrival: Arrival, is_abandoned: Bool) -> Outcome {
 
   claim before report.append(_, line) { report.line_for returned line }
   claim if succeeds and result is :rejected(_, _) { report.append never called }
+
+  // A file that decodes is never rejected, and no other is archived.
   claim before Folders.move_out(_, _, destination) {
-    if scan.decode failed { destination is :rejects }
+    (destination is :archive) == (scan.decode returned _)
   }
 
   path = @folders.path_of(arrival)
