@@ -12,3 +12,16 @@
 5. A volume is never negative.
 6. A volume doesn't depend on the angle at which a ring starts.
 7. Encoding a decoded ring gives back the same bytes.
+
+## Other rules
+- Subfolders, symbolic links, pipes, and names that start with a dot or end in ~ are ignored.
+- A name that's taken in the archive or the rejects folder gets a number, as in a.cav.2. The report keeps the logger's name, and its hash tells such scans apart.
+- A file with the name and the contents of one that's already in the report is archived without a second line.
+- A file with a bad header or a bad ring is rejected at once too, and so is one that's larger than any scan.
+- A file that's known to be open for writing waits for its close, however long that takes. Linux only tells that of the intake's own user's files, unless it runs as root. Another user's open file waits for its close or for the settle time.
+- The folder is also checked every 2 seconds, since a write from another machine to a network share sends no event.
+- A file that can't be read, reported or moved stays in the drop folder, and is tried again every 30 seconds. The others carry on.
+- Only one intake can watch a drop folder, but several can share a report and an archive.
+- Each line is added by saving the whole report under its name, so that a crash can't leave part of a line. Follow it with `tail -F`, and not `tail -f`.
+- In the report, a name's control characters and invalid bytes become U+FFFD, and a name that a spreadsheet would run as a formula gets a ' in front.
+- Volumes are in cubic meters and coordinates in meters, to three places.
