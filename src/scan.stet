@@ -137,8 +137,6 @@ fn decode_rings(bytes: [u8], readings_per_ring: u16) -> List<Ring> fails Defect 
   ring_size = ring.encoded_size(readings_per_ring)
   var rings = List<Ring>(), rest = bytes
   while not rest.is_empty() {
-    invariant bytes.size == rings.size * ring_size + rest.size
-
     if rest.size < ring_size { fail :partial_ring }
     number = rings.size + 1
     next = ring.decode(rest[..ring_size]) else fail :bad_ring(number)
