@@ -24,10 +24,24 @@ fn degrees(first: Int, last: Int) -> List<Int> { List.filled_by(last - first + 1
 // A stope of 30 by 20 by 40 m, with the scanner off center and near the roof.
 const stope = Bounds { low: vec3(-10.0, -8.0, -35.0), high: vec3(20.0, 12.0, 5.0) }
 
-fn range_in_stope(ray: Point) -> F64 {
-  exits = stope.low.over(ray).max(stope.high.over(ray))
+fn range_in_stope(ray: Point) -> F64 { range_to_far_side(stope, ray) }
+
+fn range_to_far_side(room: Bounds<F64>, ray: Point) -> F64 {
+  exits = room.low.over(ray).max(room.high.over(ray))
   min(exits.x, min(exits.y, exits.z))
 }
+
+// Scans the stope with these pockets in its walls. A ray only enters one through its mouth.
+fn survey_with_pockets(pockets: [Bounds<F64>]) -> Scan {
+  survey(degrees(0, 180), ray => {
+    to_wall = range_in_stope(ray)
+    behind_wall = ray * (to_wall + 1e-6)
+    pocket = pockets.first_where(each => each.contains_point(behind_wall)) else return to_wall
+    range_to_far_side(pocket, ray)
+  })
+}
+
+fn overbreak(void: Void) -> F64 { void.volume - measure(survey_with_pockets([])).volume }
 
 fn is_near(actual: Bounds<F64>, expected: Bounds<F64>, meters: F64) -> Bool {
   (actual.low - expected.low).length() < meters and (actual.high - expected.high).length() < meters
@@ -48,6 +62,57 @@ test "a box is measured to within 0.1%, even if the scanner can't look straight 
   void = measure(survey(each(degrees(0, 180), degrees(30, 170)), range_in_stope))
   expect (void.volume / 24_000.0 - 1.0).abs() < 0.001
   expect is_near(void.bounds, stope, 0.002)
+}
+
+test "a star with four notches, worked by hand" {
+  Scan { header, rings } = octahedron(3000)
+  star = rings.map(ring => Ring {
+    ..ring,
+    readings: List.filled_by(
+      8,
+      i => u32(if ring.polar_angle == 900 and i % 2 == 1 { 1000 } else { 3000 }),
+    ),
+  })
+
+  // Two pyramids, 3 m high, stand on eight triangles that have sides of 3 m and 1 m at 45 degrees.
+  // With its notches filled in, this would be the octahedron of 36 m3.
+  void = measure(Scan { header: Header { ..header, readings_per_ring: 8 }, rings: star })
+  expect (void.volume - 12.0 * F64(2).sqrt()).abs() < 1e-9
+}
+
+test "an hourglass, worked by hand" {
+  rings: List<Ring> = [
+    Ring { polar_angle: 600, start: 0, readings: List.filled(4, 4000) },
+    Ring { polar_angle: 900, start: 0, readings: List.filled(4, 1000) },
+    Ring { polar_angle: 1200, start: 0, readings: List.filled(4, 4000) },
+  ]
+
+  // Each half is a frustum, 2 m high, between squares of 24 m2 and 2 m2.
+  half = 2.0 / 3.0 * (24.0 + 2.0 + F64(24 * 2).sqrt())
+  expect (measure(Scan { header: octahedron(0).header, rings }).volume - 2.0 * half).abs() < 1e-9
+}
+
+test "pockets in the walls and the roof add their own volume, to within 1%" {
+  east = Bounds { low: vec3(20.0, -4.0, -4.0), high: vec3(26.0, 4.0, 4.0) }
+  south = Bounds { low: vec3(-3.0, -12.0, -3.0), high: vec3(3.0, -8.0, 3.0) }
+  roof = Bounds { low: vec3(-2.0, -2.0, 5.0), high: vec3(2.0, 2.0, 8.0) }
+  void = measure(survey_with_pockets([east, south, roof]))
+
+  expect (overbreak(void) / (384.0 + 144.0 + 48.0) - 1.0).abs() < 0.01
+  expected = Bounds { low: vec3(-10.0, -12.0, -35.0), high: vec3(26.0, 12.0, 8.0) }
+  expect is_near(void.bounds, expected, 0.002)
+}
+
+test "the part of a pocket that's hidden from the scanner isn't counted" {
+  pocket = Bounds { low: vec3(20.0, 5.0, -4.0), high: vec3(28.0, 11.0, 4.0) }
+
+  // The pocket's near edge casts a shadow that's 2 m wide at its back, 8 m further in.
+  hidden = 8.0 * 2.0 / 2.0 * 8.0
+  seen = overbreak(measure(survey_with_pockets([pocket])))
+
+  // The readings only place that edge to within half a degree. This one is 14.04 degrees around,
+  // just past a reading, which is the worst case. With five readings a degree, it's within 1%.
+  expect 0.94 < seen / (384.0 - hidden) <= 1.0
 }
 
 test "rings that are all on one side of the scanner make a cone with its tip there" {
@@ -75,6 +140,60 @@ test "a volume is a number, and fits in its box" (sample: Sample) {
 
   moved = measure(sample.to_scan())
   expect moved.volume.is_finite() and moved.bounds.size().is_finite()
+}
+
+// Turns a point of a plane counterclockwise.
+fn turned(first: F64, second: F64, millidegrees: i32) -> (F64, F64) {
+  angle = F64(millidegrees) * pi / 180_000.0
+  (first * angle.cos() - second * angle.sin(), first * angle.sin() + second * angle.cos())
+}
+
+fn tilted(point: Point, tilt: Tilt) -> Point {
+  var x = point.x, y = point.y, z = point.z
+  (y, z) = turned(y, z, tilt.roll)
+  (z, x) = turned(z, x, tilt.pitch)
+  (x, y) = turned(x, y, tilt.yaw)
+  vec3(x, y, z)
+}
+
+// A plain model that follows README.md, for a scanner at the origin. It uses no code of the
+// program's, and it adds up signed columns below the triangles in place of tetrahedra.
+fn modeled(scan: Scan) -> Void {
+  count = Int(scan.header.readings_per_ring)
+  var rows = scan.rings.map(ring => List.filled_by(count, step => {
+    range = F64(ring.readings[(step + count - ring.start) % count]) / 1000.0
+    (polar, azimuth) = (F64(ring.polar_angle) * pi / 1800.0, 2.0 * pi * F64(step) / F64(count))
+    vec3(polar.sin() * azimuth.cos(), polar.sin() * azimuth.sin(), polar.cos()) * range
+  }))
+
+  // A lid's middle is a row whose points are all the same.
+  heights = rows.map(row => row.sum(point => point.z) / F64(count))
+  rows.insert(0, List.filled(count, vec3(0.0, 0.0, max(heights[0], 0.0))))
+  rows.push(List.filled(count, vec3(0.0, 0.0, min(heights[heights.size - 1], 0.0))))
+
+  var volume = 0.0, bounds = Bounds.empty<F64>()
+  for row in 1..rows.size {
+    (above, below) = (rows[row - 1], rows[row])
+    for i in 0..count {
+      next = (i + 1) % count
+      for (a, b, c) in [(above[i], below[i], below[next]), (above[i], below[next], above[next])] {
+        volume += (b - a).cross(c - a).z / 2.0 * (a.z + b.z + c.z) / 3.0
+        for corner in [a, b, c] {
+          bounds = bounds.expand_to_point(tilted(corner, scan.header.tilt))
+        }
+      }
+    }
+  }
+
+  Void { volume, bounds }
+}
+
+test "a void of any shape agrees with a plain model" (sample: Sample) {
+  scan = Sample { ..sample, position: origin }.to_scan()
+  (void, expected) = (measure(scan), modeled(scan))
+  reach = max(expected.bounds.low.length(), expected.bounds.high.length())
+  expect (void.volume - expected.volume).abs() <= 1e-12 * reach.powi(3)
+  expect is_near(void.bounds, expected.bounds, 1e-9 * (1.0 + reach))
 }
 
 test "the shortest and the longest readings" {
