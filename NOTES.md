@@ -3,6 +3,7 @@
 ## Open questions
 - **What are the logger's bytes?** SPEC.md names the parts of a scan but no layout, so README.md defines one. It has no mark for a reading with no echo, so every reading counts as a distance, even 0. If the real logger has such a mark, those readings will need filling in.
 - **What does rotating a ring mean?** Here, the ring starts at another angle, and each reading still belongs to the angle at which it was taken. Moving one ring's readings to other angles twists the void, which does change its volume.
+- **Is a copy of a scan under another name the same scan?** Here it isn't, so it gets a line of its own, with the same hash. Going by the hash alone would also survive a spreadsheet that rewrites a name, such as 007 to 7.
 
 ## Rules that must always hold
 1. A file whose trailer has the wrong length or ring count goes to the rejects folder, and adds nothing to the report.
@@ -16,7 +17,7 @@
 ## Other rules
 - Subfolders, symbolic links, pipes, and names that start with a dot or end in ~ are ignored.
 - A name that's taken in the archive or the rejects folder gets a number, as in a.cav.2. The report keeps the logger's name, and its hash tells such scans apart.
-- A file with the name and the contents of one that's already in the report is archived without a second line.
+- A file with the name and the contents of one that's already in the report is archived without a second line. The report is searched for a line that has the name as its first cell and the hash in a later one, so a spreadsheet may save it with other line ends, quotes or number formats, with semicolons or tabs, sorted, or with more columns.
 - A file with a bad header or a bad ring is rejected at once too, and so is one that's larger than any scan.
 - A file that's known to be open for writing waits for its close, however long that takes. Linux only tells that of the intake's own user's files, unless it runs as root. Another user's open file waits for its close or for the settle time.
 - The folder is also checked every 2 seconds, since a write from another machine to a network share sends no event.

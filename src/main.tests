@@ -68,6 +68,20 @@ test "files that were waiting are taken in at the start, and later ones as they 
   })
 }
 
+test "a scan isn't counted again after the report is saved with CR LF line ends" with scenarios {
+  on_machine(() => {
+    write_file("drop/a", octahedron_file(3000))
+    _ = start_intake()
+    saved = (read_file("report.csv") else "").replace("\n", "\r\n")
+    write_file("report.csv", saved)
+
+    write_file("drop/a", octahedron_file(3000))
+    wait(1s)
+    expect names_in("archive") == "a a.2" and read_file("report.csv") == saved
+    expect volumes() == ["a 36.000"]
+  })
+}
+
 test "a logger may close its file between rings" with scenarios {
   on_machine(() => {
     _ = start_intake()

@@ -6,15 +6,26 @@ import printf
 import sha256
 import ./void { Void }
 
+part report_lemmas
+
 pub const heading = "file,volume_m3,"
   + "min_east_m,min_north_m,min_elevation_m,max_east_m,max_north_m,max_elevation_m,sha256\n"
 
-// Returns a scan's line, with its newline. The hash tells apart scans that have the same name. The
-// line has no time in it, so that a scan that's measured again after a crash gets the same one.
-pub fn line_for(name: Str, contents: [u8], void: Void) -> Text {
+const byte_order_mark = "\u{feff}"
+
+// A scan's line, without its newline. The scan is known by its name and its hash, and not by the
+// whole text, since a spreadsheet that saves the report writes the rest in its own way. The name is
+// as its cell has it, less any quotes around that.
+pub type Line { name: Text, hash: Text, text: Text } where not text.has('\n'), not text.has('\r')
+  claim is_line_of(@text, @name, @hash)
+
+// The hash tells apart scans that have the same name.
+pub fn line_for(name: Str, contents: [u8], void: Void) -> Line {
   (low, high) = (void.bounds.low, void.bounds.high)
   numbers = [void.volume, low.x, low.y, low.z, high.x, high.y, high.z].map(three_places)
-  "{name_cell(name)},{numbers.join(",")},{codec.hex(sha256.sha256(contents))}\n"
+  cell = name_cell(name)
+  hash = codec.hex(sha256.sha256(contents))
+  Line { name: unquoted(cell), hash, text: "{cell},{numbers.join(",")},{hash}" }
 }
 
 // Only the name goes through the writer, which would put quotes around negative coordinates.
@@ -24,33 +35,89 @@ fn name_cell(name: Str) -> Text {
   writer.take_text().trim_suffix("\n")
 }
 
+fn unquoted(cell: Str) -> Str { cell.strip_prefix("\"")?.strip_suffix("\"") else cell }
+
 fn three_places(number: F64) -> Text {
   text = number.to_fixed(3)
   if text == "-0.000" { "0.000" } else { text }
 }
 
-pub fn create_if_missing(path: Path) { io.update(path, report => copy (report else heading.bytes)) }
+pub fn create_if_missing(path: Path) {
+  io.update(path, saved => {
+    claim result.starts_with(saved else [])
+
+    copy (saved else heading.bytes)
+  })
+}
 
 // The line is on the disk when this returns. The file is replaced and not written in place, since
 // a power failure could then leave part of a line, and part of a volume looks like a whole one.
-pub fn append(path: Path, line: Str) {
+pub fn append(path: Path, line: Line) {
   claim if succeeds { io.update returned _ }
 
-  io.update(path, report => with_line(report else [], line))
+  io.update(path, saved => {
+    // Nothing that was saved is lost, and the scan has a line, but never gets a second.
+    claim result.starts_with(saved else [])
+    claim times_listed(result, line) == max(times_listed(or_heading(saved else []), line), 1)
+
+    with_line(or_heading(saved else []), line)
+  })
 }
 
-fn with_line(report: [u8], line: Str) -> List<u8> {
-  claim result.starts_with(report)
-  claim has_line(result, line)
-  claim if has_line(report, line) { result == report }
+fn or_heading(report: [u8]) -> [u8] {
+  if report.is_empty() { heading.bytes } else { report }
+}
 
-  if has_line(report, line) { return copy report }
-  var longer = copy if report.is_empty() { heading.bytes } else { report }
+fn with_line(report: [u8], line: Line) -> List<u8> {
+  claim result.starts_with(report)
+  claim times_listed(result, line) == max(times_listed(report, line), 1)
+  claim if times_listed(report, line) > 0 {
+    result == report
+  } else {
+    any gap in ["", "\n"] { result == report + gap + line.text + "\n" }
+  }
+
+  if report.split_where(byte => byte is '\n' | '\r').any(row => line.is_repeat_of(row)) {
+    return copy report
+  }
+
+  var longer = copy report
 
   // Someone may have edited the report, and left its last line open.
   if not longer.ends_with("\n") { longer.push('\n') }
-  longer.extend(line)
+  proof appending_adds_one_row(report, longer, line)
+  longer.extend(line.text)
+  longer.push('\n')
   longer
 }
 
-fn has_line(report: [u8], line: Str) -> Bool { report.contains(concat(["\n", line])) }
+fn Line.is_repeat_of(self, row: [u8]) -> Bool {
+  claim result == is_line_of(row, @name, @hash)
+
+  proof line_has_hash(row, @name, @hash)
+  if not row.contains(@hash) { return false }
+  [",", ";", "\t"].any(separator => {
+    has_name = ["", byte_order_mark].any(mark => {
+      row.starts_with("{mark}{@name}{separator}") or row.starts_with("{mark}\"{@name}\"{separator}")
+    })
+
+    has_name and (row.contains("{separator}{@hash}") or row.contains("{separator}\"{@hash}"))
+  })
+}
+
+// How many of the report's lines are about the same scan as this one. Lines may end in LF, CR LF or
+// CR, and the last may be open. The code mustn't share these three definitions with the claims.
+spec fn times_listed(report: [u8], line: Line) -> Int {
+  rows_of(report).count(row => is_line_of(row, line.name, line.hash))
+}
+
+spec fn rows_of(report: [u8]) -> List<List<u8>> { report.split_where(byte => byte is 10 | 13) }
+
+// Whether the row's first cell is the name, and a later one has the hash. Either may be in quotes.
+spec fn is_line_of(row: [u8], name: [u8], hash: [u8]) -> Bool {
+  any separator in [",", ";", "\t"] {
+    (any mark in ["", "\u{feff}"] {
+      any quote in ["", "\""] { row.starts_with(mark + quote + name + quote + separator) }
+    }) and any quote in ["", "\""] { row.contains(separator + quote + hash) }
+  }
+}

@@ -11,28 +11,121 @@ const stope = Void {
 }
 
 test "a line has the name, the volume, the box and the hash" {
-  expect line_for("a.cav", "abc", stope)
+  expect line_for("a.cav", "abc", stope).text
     == "a.cav,24000.123,0.000,7000000.500,-812.250,30.000,7000020.000,-772.000,"
-      + "ba7816bf8f01cfea414140de5dae2223b00361a396177a9cb410ff61f20015ad\n"
+      + "ba7816bf8f01cfea414140de5dae2223b00361a396177a9cb410ff61f20015ad"
 }
 
 test "no name can break its line or shift the columns" (name: Text) {
-  line = line_for(name, "", stope)
-  expect line.count("\n") == 1
+  line = line_for(name, "", stope).text
+  expect line.count("\n") == 0
   [cells] = csv.rows(line, ',') else panic("a line is one row")
   expect cells.size == 9 and cells[1] == "24000.123"
 }
 
 test "a name can't run as a formula in a spreadsheet" {
-  expect csv.rows(line_for("=1+1", "", stope), ',')[0][0] == "'=1+1"
+  expect csv.rows(line_for("=1+1", "", stope).text, ',')[0][0] == "'=1+1"
 }
 
 test "each line is added once, below the heading"
     with Fs, Disk, FileInfo, FileControl = FakeDisk.new() {
-  for line in ["ab,1\n", "b,1\n", "ab,1\n"] { append("report.csv", line) }
-  expect io.read_text("report.csv") == "{heading}ab,1\nb,1\n"
+  (first, second) = (line_for("ab", "", stope), line_for("b", "", stope))
+  for line in [first, second, first] { append("report.csv", line) }
+  expect io.read_text("report.csv") == "{heading}{first.text}\n{second.text}\n"
 }
 
 test "a last line with no newline is kept whole" {
-  expect with_line("file\na,1", "b,2\n") == "file\na,1\nb,2\n".bytes
+  line = line_for("b", "", stope)
+  expect with_line("file\na,1", line) == "file\na,1\n{line.text}\n".bytes
+}
+
+// How a spreadsheet may write the report when it saves it.
+data Dialect {
+  separator: Separator,
+  line_end: LineEnd,
+  quotes_every_cell: Bool,
+  has_byte_order_mark: Bool,
+  leaves_last_line_open: Bool,
+  shortens_numbers: Bool,
+  adds_a_column: Bool,
+  reverses_rows: Bool,
+}
+
+table Separator | character: Str {
+  comma         | ","
+  semicolon     | ";"
+  tab           | "\t"
+}
+
+table LineEnd | characters: Str {
+  lf          | "\n"
+  crlf        | "\r\n"
+  cr          | "\r"
+}
+
+fn Dialect.cell(self, value: Str) -> Text {
+  needs_quotes = value.has('"') or value.contains(@separator.character)
+  if @quotes_every_cell or needs_quotes { "\"{value.replace("\"", "\"\"")}\"" } else { value }
+}
+
+fn Dialect.save(self, report: [u8]) -> List<u8> {
+  var rows = csv.rows(report.utf8_lossy(), ',')
+  if @reverses_rows { rows.reverse() }
+  for edit row in rows {
+    if @shortens_numbers {
+      for edit number in row[1..8] { number = number.trim_suffix(".000").replace(".", ",") }
+    }
+
+    if @adds_a_column { row.push("checked") }
+  }
+
+  lines = rows.map(row => row.map(value => @cell(value)).join(@separator.character))
+  concat([
+    if @has_byte_order_mark { "\u{feff}" } else { "" },
+    lines.join(@line_end.characters),
+    if @leaves_last_line_open { "" } else { @line_end.characters },
+  ])
+}
+
+test "a scan of any name is found again after a spreadsheet has saved the report" (
+  name: Text,
+  dialect: Dialect,
+) {
+  line = line_for(name, "abc", stope)
+  saved = dialect.save(with_line(heading, line))
+  expect with_line(saved, line) == saved
+}
+
+// Some of these are the start or the end of another, or are like another's cell.
+const names = ["a", "ab", "ba", "a,b", "a;b", "a,", "\"a\"", "a\"", "file", "=a"]
+
+type NameIndex = Int where 0 <= it < 10
+type Step = add(NameIndex, is_second_scan: Bool) | save(Dialect)
+
+test "a scan gets a line just if none with its name and contents came before" (steps: List<Step>) {
+  var report = copy heading.bytes, as_written = copy heading.bytes, seen = Set<(Int, Bool)>()
+  for step in steps {
+    match step {
+      :add(index, is_second_scan) => {
+        line = line_for(names[index], "{is_second_scan}", stope)
+        longer = with_line(report, line)
+        if seen.has((index, is_second_scan)) {
+          expect longer == report
+        } else {
+          expect longer.size > report.size and longer.ends_with("\n{line.text}\n")
+          as_written.extend("{line.text}\n")
+        }
+
+        seen.add((index, is_second_scan))
+        report = longer
+      }
+      :save(dialect) => report = dialect.save(as_written)
+    }
+  }
+}
+
+test "one line's name and another's hash don't pass for a scan" {
+  report = with_line(with_line(heading, line_for("a", "1", stope)), line_for("b", "2", stope))
+  saved = report.replace("\n", each(LineEnd.all).characters)
+  expect with_line(saved, line_for("a", "2", stope)).size > saved.size
 }
