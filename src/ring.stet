@@ -20,6 +20,7 @@ pub fn encoded_size(reading_count: u16) -> Size { head_size + reading_size * Int
 pub fn decode(bytes: [u8]) -> Ring? {
   claim (result is not none) == is_well_formed(bytes)
   claim if result is some(ring) { encode(ring) == bytes }
+  claim if result is some(ring) { is_read_from(bytes, ring) }
 
   if bytes.size < head_size or bytes.size % reading_size != 0 { return none }
   polar_angle = try PolarAngle.of(bytes.load_le16(0))
@@ -34,6 +35,14 @@ pub spec fn is_well_formed(bytes: [u8]) -> Bool {
     and bytes.size % 4 == 0
     and little_endian(bytes[..2]) <= 1800
     and little_endian(bytes[2..4]) < bytes.size / 4 - 1
+}
+
+// A round trip would still hold if both directions had the same mistake, and this wouldn't.
+pub spec fn is_read_from(bytes: [u8], ring: Ring) -> Bool {
+  bytes.size == 4 + 4 * ring.readings.size
+    and ring.polar_angle == little_endian(bytes[..2])
+    and ring.start == little_endian(bytes[2..4])
+    and every i, reading in ring.readings { reading == little_endian(bytes[4 + 4 * i..8 + 4 * i]) }
 }
 
 pub fn encode(ring: Ring) -> List<u8> {

@@ -4,6 +4,8 @@ must not panic
 
 import ./ring { Ring }
 
+part scan_format
+
 pub const header_size = 44
 pub const trailer_size = 12
 const header_mark = "CAVS"
@@ -70,7 +72,13 @@ pub Defect is Shown {
 }
 
 pub fn decode(bytes: [u8]) -> Scan fails Defect {
-  claim if succeeds { trailer_agrees(bytes, result) }
+  claim succeeds == is_well_formed(bytes)
+  claim if succeeds {
+    trailer_agrees(bytes, result) and is_read_from(bytes, result)
+  }
+
+  // The intake waits for more after this defect, and after no other.
+  claim (fails :no_trailer) == not has_trailer(bytes)
 
   trailer = decode_trailer(bytes)
   if trailer.length != bytes.size { fail :wrong_length(trailer.length, bytes.size) }
@@ -78,17 +86,11 @@ pub fn decode(bytes: [u8]) -> Scan fails Defect {
   body = bytes[..bytes.size - trailer_size]
   header = decode_header(body)
   rings = decode_rings(body[header_size..], header.readings_per_ring)
+  spec ring_size = ring.encoded_size(header.readings_per_ring)
+  proof division_is_unique(body.size - header_size, ring_size, rings.size, 0)
   if trailer.ring_count != rings.size { fail :wrong_ring_count(trailer.ring_count, rings.size) }
   if rings.size < min_rings { fail :too_few_rings }
   Scan { header, rings }
-}
-
-// Whether the file's last two numbers are its length and how many rings were read, and those rings
-// account for every byte between the header and the trailer.
-pub spec fn trailer_agrees(bytes: [u8], scan: Scan) -> Bool {
-  bytes.size == 44 + scan.rings.size * (4 + 4 * scan.header.readings_per_ring) + 12
-    and little_endian(bytes[bytes.size - 8..bytes.size - 4]) == bytes.size
-    and little_endian(bytes[bytes.size - 4..]) == scan.rings.size
 }
 
 fn decode_trailer(bytes: [u8]) -> Trailer fails Defect {
@@ -99,7 +101,9 @@ fn decode_trailer(bytes: [u8]) -> Trailer fails Defect {
 }
 
 fn decode_header(bytes: [u8]) -> Header fails Defect {
-  claim if succeeds { bytes.size >= header_size }
+  claim succeeds == (bytes.size >= header_size and is_header(bytes[..header_size]))
+  claim if succeeds { is_header_of(bytes[..header_size], result) }
+  claim never fails :no_trailer
 
   if bytes.size < header_size or not bytes.starts_with(header_mark) { fail :no_header }
   if bytes.load_le16(4) != version { fail :unknown_version(bytes.load_le16(4)) }
@@ -134,9 +138,17 @@ fn decode_rings(bytes: [u8], readings_per_ring: u16) -> List<Ring> fails Defect 
     every each in result { each.readings.size == readings_per_ring }
   }
 
+  claim succeeds == are_rings(bytes, ring.encoded_size(readings_per_ring), -1)
+  claim if succeeds { are_rings_of(bytes, result) }
+  claim never fails :no_trailer
+
   ring_size = ring.encoded_size(readings_per_ring)
   var rings = List<Ring>(), rest = bytes
   while not rest.is_empty() {
+    invariant rest.size <= bytes.size and rest == bytes[bytes.size - rest.size..]
+    invariant are_rings_of(bytes[..bytes.size - rest.size], rings)
+    invariant are_rings(bytes, ring_size, -1) == are_rings(rest, ring_size, last_angle(rings))
+
     if rest.size < ring_size { fail :partial_ring }
     number = rings.size + 1
     next = ring.decode(rest[..ring_size]) else fail :bad_ring(number)
