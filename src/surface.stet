@@ -7,15 +7,28 @@ import ./scan { Header, Scan, Tilt }
 // x is east, y is north and z is up, in meters.
 pub type Point = Vec3<F64>
 
+// Whether a point is made of numbers, none of them above the limit. NaN and infinity aren't.
+pub spec fn is_within(point: Point, limit: F64) -> Bool {
+  point.x.abs() <= limit and point.y.abs() <= limit and point.z.abs() <= limit
+}
+
+// The prover can't follow a sine or a cosine, so these are checked as they're made. That's a few
+// times for each ring, and all that comes after is proved.
+type Direction = Vec2<F64> where it.x.abs() <= 1.001 and it.y.abs() <= 1.001
+type Rotation = Quat<F64> where it.parts.all(part => part.abs() <= 1.001)
+
 // The triangles are made as they're visited, since they'd take many times the scan's memory. Every
 // ring here starts at the scanner's x axis, so nothing that follows can depend on where it began.
 pub type Surface { header: Header, rings: List<Ring> }
+  claim every ring in @rings { ring.readings.size == @header.readings_per_ring }
 
 pub fn Surface.of(scan: Scan) -> Surface {
   Surface { header: scan.header, rings: scan.rings.map(ring => ring.aligned()) }
 }
 
 pub fn Surface.scanner(self) -> Point {
+  claim is_within(result, 2e9)
+
   position = @header.position
   vec3(meters(position.east), meters(position.north), meters(position.elevation))
 }
@@ -25,16 +38,18 @@ pub fn Surface.scanner(self) -> Point {
 pub fn Surface.each_triangle(self, visit: fn(Point, Point, Point)) {
   pose = Pose { turn: rotation(@header.tilt), at: @scanner() }
   count = Int(@header.readings_per_ring)
-  azimuths = List.filled_by(count, i => space.direction_from_degrees(360.0 * F64(i) / F64(count)))
+  azimuths = List.filled_by(count, i => direction(360.0 * F64(i) / F64(count)))
 
   // Each end is closed by a fan around a point on the scanner's axis, level with the ring. If the
   // rings all lie to one side of the scanner, the fan at the other end meets at the scanner itself.
-  top = pose.transform_point(vec3(0.0, 0.0, max(mean_height(@rings[0]), 0.0)))
-  bottom = pose.transform_point(vec3(0.0, 0.0, min(mean_height(@rings[@rings.size - 1]), 0.0)))
+  top = in_mine(pose, vec3(0.0, 0.0, max(mean_height(@rings[0]), 0.0)))
+  bottom = in_mine(pose, vec3(0.0, 0.0, min(mean_height(@rings[@rings.size - 1]), 0.0)))
 
   var above = wall_points(@rings[0], azimuths, pose)
   for i in 0..count { visit(top, above[i], above[(i + 1) % count]) }
   for ring in @rings[1..] {
+    invariant every point in above { is_within(point, 2e13) }
+
     below = wall_points(ring, azimuths, pose)
     for i in 0..count {
       next = (i + 1) % count
@@ -48,28 +63,46 @@ pub fn Surface.each_triangle(self, visit: fn(Point, Point, Point)) {
   for i in 0..count { visit(bottom, above[(i + 1) % count], above[i]) }
 }
 
+// Takes a point from the scanner's coordinates to the mine's.
+fn in_mine(pose: Pose<F64>, point: Point) -> Point {
+  proved require is_bounded(pose), is_within(point, 1e12)
+  claim is_within(result, 2e13)
+
+  pose.transform_point(point)
+}
+
+spec fn is_bounded(pose: Pose<F64>) -> Bool {
+  pose.turn.parts.all(part => part.abs() <= 1.001) and is_within(pose.at, 2e9)
+}
+
 fn meters(millimeters: Int) -> F64 { F64(millimeters) / 1000.0 }
 
-fn rotation(tilt: Tilt) -> Quat<F64> {
+fn direction(degrees: F64) -> Direction { space.direction_from_degrees(degrees) }
+
+fn rotation(tilt: Tilt) -> Rotation {
   Quat.from_euler(:zyx, radians(tilt.yaw), radians(tilt.pitch), radians(tilt.roll))
 }
 
 fn radians(millidegrees: i32) -> F64 { (F64(millidegrees) / 1000.0).to_radians() }
 
 // Returns the cosine and the sine of a ring's polar angle.
-fn polar_direction(ring: Ring) -> Vec2<F64> {
-  space.direction_from_degrees(F64(ring.polar_angle) / 10.0)
-}
+fn polar_direction(ring: Ring) -> Direction { direction(F64(ring.polar_angle) / 10.0) }
 
 // Returns how far a ring is above the scanner, along the scanner's axis.
 fn mean_height(ring: Ring) -> F64 {
+  proved require ring.readings.size <= u16.max_value()
+  claim result.abs() <= 1e12
+
   total = ring.readings.sum(reading => Int(reading))
   meters(total) / F64(ring.readings.size) * polar_direction(ring).x
 }
 
-fn wall_points(ring: Ring, azimuths: [Vec2<F64>], pose: Pose<F64>) -> List<Point> {
+fn wall_points(ring: Ring, azimuths: [Direction], pose: Pose<F64>) -> List<Point> {
+  proved require is_bounded(pose)
+  claim every point in result { is_within(point, 2e13) }
+
   Vec2 { x: up, y: outward } = polar_direction(ring)
   List.filled_by(azimuths.size, i => {
-    pose.transform_point(Vec3.of(azimuths[i] * outward, up) * meters(ring.readings[i]))
+    in_mine(pose, Vec3.of(azimuths[i] * outward, up) * meters(ring.readings[i]))
   })
 }

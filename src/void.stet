@@ -2,13 +2,13 @@
 import extra/space { Bounds }
 import ./ring { Ring }
 import ./scan { Scan }
-import ./surface { Point, Surface }
+import ./surface { Point, Surface, is_within }
 
 // The volume is in cubic meters, and the box is in mine coordinates.
 pub data Void { volume: F64, bounds: Bounds<F64> }
 
 pub fn measure(scan: Scan) -> Void {
-  claim not (result.volume < 0.0)
+  claim result.volume >= 0.0 and result.volume.is_finite()
 
   enclosed_by(Surface.of(scan))
 }
@@ -16,19 +16,32 @@ pub fn measure(scan: Scan) -> Void {
 // The scanner sees all of the surface, so the tetrahedra between it and the triangles fill the void
 // and don't overlap.
 fn enclosed_by(surface: Surface) -> Void {
+  claim result.volume >= 0.0 and result.volume.is_finite()
+
   scanner = surface.scanner()
   var volume = 0.0, bounds = Bounds.empty<F64>()
   surface.each_triangle((a, b, c) => {
-    invariant not (volume < 0.0)
+    invariant 0.0 <= volume <= 1e59
 
-    volume += tetrahedron_volume(scanner, a, b, c)
+    volume = add_volume(volume, tetrahedron_volume(scanner, a, b, c))
     bounds = bounds.expand_to_point(a).expand_to_point(b).expand_to_point(c)
   })
 
   Void { volume, bounds }
 }
 
+// The total can't pass its bound however many parts there are, since there a sum rounds back down.
+fn add_volume(total: F64, part: F64) -> F64 {
+  proved require 0.0 <= total <= 1e59, 0.0 <= part <= 1e41
+  claim 0.0 <= result <= 1e59
+
+  total + part
+}
+
 fn tetrahedron_volume(apex: Point, a: Point, b: Point, c: Point) -> F64 {
+  proved require [apex, a, b, c].all(corner => is_within(corner, 2e13))
+  claim 0.0 <= result <= 1e41
+
   (a - apex).dot((b - apex).cross(c - apex)).abs() / 6.0
 }
 
@@ -46,5 +59,6 @@ pub proof fn rotation_changes_nothing(scan: Scan, rotated: Scan, steps: [Int]) {
   require rotated.rings.size == scan.rings.size, steps.size == scan.rings.size
   require every i, ring in scan.rings { is_rotation(ring, rotated.rings[i], steps[i]) }
 
-  claim identical(measure(rotated), measure(scan))
+  claim identical(Surface.of(rotated), Surface.of(scan))
+  claim if measure(scan) returns void { identical(measure(rotated), void) }
 }

@@ -201,6 +201,15 @@ test "the shortest and the longest readings" {
   expect (measure(octahedron(u32.max_value())).volume / 1.0563755e20 - 1.0).abs() < 1e-6
 }
 
+test "the furthest position and the largest angles" {
+  angles = [i32.min_value(), 0, i32.max_value()]
+  tilt = Tilt { yaw: each(angles), pitch: each(angles), roll: each(angles) }
+  position = Position { east: 1_000_000_000_000, north: -1_000_000_000_000, elevation: 0 }
+  Scan { header, rings } = octahedron(3000)
+  void = measure(Scan { header: Header { ..header, position, tilt }, rings })
+  expect (void.volume - 36.0).abs() < 0.0005
+}
+
 test "starting a ring at another angle changes nothing" (sample: Sample, which: u8, by: u8) {
   scan = sample.to_scan()
   var rings = copy scan.rings
