@@ -15,7 +15,8 @@
 7. Encoding a decoded ring gives back the same bytes.
 
 ## Other rules
-- Subfolders, symbolic links, pipes, and names that start with a dot or end in ~ are ignored.
+- Other programs' subfolders, symbolic links, pipes, and names that start with a dot or end in ~ are ignored.
+- A file leaves by way of .cavity-intake, a folder that the intake keeps inside the drop folder. A file that a crash leaves there is taken in from there, under its own name. Until it has gone, a newer file of that name can't be moved.
 - A name that's taken in the archive or the rejects folder gets a number, as in a.cav.2. The report keeps the logger's name, and its hash tells such scans apart.
 - A file with the name and the contents of one that's already in the report is archived without a second line. The report is searched for a line that has the name as its first cell and the hash in a later one, so a spreadsheet may save it with other line ends, quotes or number formats, with semicolons or tabs, sorted, or with more columns.
 - A file with a bad header or a bad ring is rejected at once too, and so is one that's larger than any scan.

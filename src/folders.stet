@@ -4,23 +4,35 @@ import io
 pub data Folders { drop: Path, archive: Path, rejects: Path }
 pub type Destination = archive | rejects
 
-// A file in the drop folder, as it was when it was listed.
-pub data Arrival { name: Text, stat: io.Stat }
+// A file in the drop folder, as it was when it was listed. It's held if a move that was cut short
+// has left it in the holding folder.
+pub data Arrival { name: Text, stat: io.Stat, is_held: Bool = false }
 
 // Linux allows 255 bytes, and this leaves room for a number.
 const max_stem_bytes = 230
 
-// Lists the regular files in the drop folder.
+// Lists the regular files in the drop folder. The held ones come first, to free their names.
 pub fn Folders.arrivals(self) -> List<Arrival> {
-  io.list(@drop)
+  held = files_in(@holding(), is_held: true) catch io.Error { reason: :missing, .. } { [] }
+  held + files_in(@drop, is_held: false)
+}
+
+fn files_in(folder: Path, is_held: Bool) -> List<Arrival> {
+  io.list(folder)
     .filter(entry => entry.stat.kind is :file and not is_temporary(entry.name))
-    .map(entry => Arrival { name: entry.name, stat: entry.stat })
+    .map(entry => Arrival { name: entry.name, stat: entry.stat, is_held })
 }
 
 // Programs such as rsync give a file a name like this until it's complete.
 fn is_temporary(name: Str) -> Bool { name.starts_with(".") or name.ends_with("~") }
 
-pub fn Folders.path_of(self, arrival: Arrival) -> Path { "{@drop}/{arrival.name}" }
+// A file passes through here on its way out. It's still in the drop folder, so the next run finds
+// it after a crash, but the logger can't replace it.
+fn Folders.holding(self) -> Path { "{@drop}/.cavity-intake" }
+
+pub fn Folders.path_of(self, arrival: Arrival) -> Path {
+  if arrival.is_held { "{@holding()}/{arrival.name}" } else { "{@drop}/{arrival.name}" }
+}
 
 // Whether this is still the file that was listed, and nobody is known to have it open for writing.
 // Linux only tells that of the user's own files.
@@ -38,16 +50,29 @@ pub fn Folders.move_out(self, arrival: Arrival, destination: Destination) -> Tex
 
   io.make_folders(folder)  // Someone may have cleared it away.
   if not is_at_rest(@path_of(arrival), arrival.stat) { return none }
-  new_name = move_to_free_name(@path_of(arrival), folder, arrival.name)
 
-  // A rename can't be made to depend on which file has the name, so look again.
-  moved: Path = "{folder}/{new_name}"
-  if not is_at_rest(moved, arrival.stat) and io.exists(moved) {
-    _ = move_to_free_name(moved, @drop, arrival.name)
+  // A rename can't be made to depend on which file has the name, so hold it and look again.
+  held: Path = "{@holding()}/{arrival.name}"
+  if not arrival.is_held {
+    io.make_folders(@holding())
+    io.rename_new(@path_of(arrival), held)
+  }
+
+  if not is_at_rest(held, arrival.stat) {
+    @put_back(held, arrival.name)
     return none
   }
 
-  new_name
+  move_to_free_name(held, folder, arrival.name) catch e {
+    @put_back(held, arrival.name)
+    fail e
+  }
+}
+
+// If the name has been taken again, or this fails, the file stays held and is taken in from there.
+// Under any other name, it could be counted twice.
+fn Folders.put_back(self, held: Path, name: Str) {
+  io.rename_new(held, "{@drop}/{name}") catch _ {}
 }
 
 // Tries the name itself, and then NAME.2, NAME.3 and so on. Returns the one that was free.

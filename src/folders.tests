@@ -23,7 +23,7 @@ test "a name that's taken gets a number, and nothing is replaced" {
   expect folders.move_out(deliver("a", "third"), :archive) == "a.3"
   expect folders.move_out(deliver("a", "fourth"), :rejects) == "a"
   expect io.read_text("archive/a") == "first" and io.read_text("archive/a.2") == "second"
-  expect io.list_names("drop").is_empty()
+  expect Fs.files.keys().sorted() == ["archive/a", "archive/a.2", "archive/a.3", "rejects/a"]
 }
 
 test "the longest name can get a number too" {
@@ -45,4 +45,22 @@ test "a file that's open for writing stays" {
   expect folders.move_out(listed, :archive) is none
   file.close()
   expect folders.move_out(listed, :archive) == "a"
+}
+
+test "a file that can't be moved on is put back" {
+  listed = deliver("a", "first")
+  io.make_folders("archive")
+  file_details.chmod("archive", 0o555)
+  expect folders.move_out(listed, :archive) fails io.Error { reason: :denied, .. }
+  expect Fs.files.keys() == ["drop/a"]
+}
+
+test "a held file is listed first, and a newer one of its name can't replace it" {
+  Fs.files["drop/.cavity-intake/a"] = "older".bytes
+  Fs.files["drop/a"] = "newer".bytes
+  [held, newer] = folders.arrivals() else panic("there are two files")
+  expect folders.move_out(newer, :archive) fails io.Error { reason: :exists, .. }
+
+  expect folders.move_out(held, :archive) == "a" and folders.move_out(newer, :archive) == "a.2"
+  expect io.read_text("archive/a") == "older" and io.read_text("archive/a.2") == "newer"
 }

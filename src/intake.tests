@@ -26,9 +26,10 @@ test "each scan's line is written before its file moves" {
   expect take_file("a", octahedron_file(3000)) == :archived("a", 36.0)
   expect take_file("b", octahedron_file(6000)) == :archived("b", 288.0)
   expect volumes() == ["a 36.000", "b 288.000"]
-  expect Fs.files["archive/a"] == octahedron_file(3000) and io.list_names("drop").is_empty()
+  expect Fs.files["archive/a"] == octahedron_file(3000)
+  expect Fs.files.keys().sorted() == ["archive/a", "archive/b", "report.csv"]
 
-  expect FileControl.rename_new_in.calls.size == 2
+  expect FileControl.rename_new_in.calls.size == 4  // Each is held, and then archived.
   expect before FileControl.rename_new_in(_, name, _, _) {
     any Disk.write_at(_, _, written) returned :done {
       written.contains(concat(["\n", name, ","]))

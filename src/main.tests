@@ -1,6 +1,8 @@
 // These tests run the real main on a simulated machine. test/run.sh uses a real one.
+import codec
 import file_details
 import io
+import sha256
 import sim
 import server/scenarios {
   HostProcess, main_host, power_loss, read_file, read_file_bytes, run_command, start_command, wait,
@@ -20,10 +22,12 @@ fn start_intake() -> HostProcess {
   process
 }
 
+// Lists every file in a folder, with those in its subfolders.
 fn names_in(folder: Str) -> Text {
   main_host()
-    .run_function(() => io.list_names("./{folder}") catch e { panic("{e}") })
-    .filter(name => name != ".keep")
+    .run_function(() => io.walk("./{folder}", _ => true) catch e { panic("{e}") })
+    .filter(entry => entry.stat.kind is not :folder and entry.name != ".keep")
+    .map(entry => entry.name)
     .join(" ")
 }
 
@@ -156,17 +160,23 @@ test "the intake stops if the drop folder is removed" with scenarios {
   })
 }
 
+fn is_in_drop_folder(name: Str, contents: [u8]) -> Bool {
+  read_file_bytes("drop/{name}") == contents
+    or read_file_bytes("drop/.cavity-intake/{name}") == contents
+}
+
 // Whatever has happened, each file is somewhere, and a scan that has left the drop folder is in the
 // report.
 fn expect_nothing_lost() {
   for (name, radius, line) in [("a", 3000, "a 36.000"), ("c", 6000, "c 288.000")] {
     contents = octahedron_file(u32(radius))
-    if read_file_bytes("drop/{name}") != contents {
+    if not is_in_drop_folder(name, contents) {
       expect read_file_bytes("archive/{name}") == contents and volumes().has(line)
     }
   }
 
-  expect ["drop/b", "rejects/b"].any(path => read_file_bytes("./{path}") == miscounted_file())
+  expect is_in_drop_folder("b", miscounted_file())
+    or read_file_bytes("rejects/b") == miscounted_file()
 }
 
 test "through a kill, a power failure or a failing disk, each scan is reported once"
@@ -230,11 +240,69 @@ test "a scan that takes another's name at any moment is still reported" with sce
   })
 }
 
+// Every scan in the archive has its line, and there's nothing in the rejects folder.
+fn expect_archive_is_reported() {
+  for name in names_in("archive").words() {
+    hash = codec.hex(sha256.sha256(read_file_bytes("archive/{name}") else []))
+    expect (read_file("report.csv") else "").contains(hash)
+  }
+
+  expect names_in("rejects") == ""
+}
+
+// The file operation that takes a scan from its name. A crash at each write after each operation
+// would take minutes, so the test below tries those around this one, and a few of the others.
+const first_rename = 48
+
+test "first_rename is the operation that takes a scan from its name" with scenarios {
+  on_machine(() => {
+    _ = start_intake()
+    write_file("drop/.next", octahedron_file(6000))
+    write_file("drop/a", octahedron_file(3000))
+    operation = first_rename + each(0, 1)
+    (_, names) = sim.pause_at_file_operation(operation, 1m, () => wait(1s), _ => names_in("drop"))
+    expect names == if operation == first_rename { ".next a" } else { ".cavity-intake/a .next" }
+  })
+}
+
+test "a scan that takes another's name is reported once, through a kill or a power failure"
+    with scenarios {
+  on_machine(() => {
+    intake = start_intake()
+    write_file("drop/.next", octahedron_file(6000))
+    write_file("drop/a", octahedron_file(3000))
+    operation = first_rename + each(-40, -25, -10, -2, -1, 0, 1, 2, 10)
+    _ = simulate(only: [:crash, :power_loss], () => {
+      sim.pause_at_file_operation(
+        operation,
+        1m,
+        () => wait(1s),
+        _ => {
+          // The logger is on the same machine, so a power failure can stop it too.
+          main_host().run_function(() => io.rename("drop/.next", "drop/a") catch _ {})
+        },
+      )
+    })
+
+    intake.signal(:kill)
+    expect_archive_is_reported()
+    if read_file_bytes("drop/.next") is not none { return }
+
+    _ = start_intake()
+    wait(1s)
+    expect_archive_is_reported()
+    expect names_in("drop") == ""
+
+    // The first scan may have been replaced before it was read.
+    expect volumes() == ["a 288.000"] or volumes() == ["a 36.000", "a 288.000"]
+  })
+}
+
 test "two intakes can share a report and an archive" with scenarios {
   on_machine(() => {
     write_file("drop/a", octahedron_file(3000))
     write_file("other/a", octahedron_file(6000))
-    operation = each(1..=120)
+    operation = each(1..=160)
     (_, second) = sim.pause_at_file_operation(
       operation,
       1s,
@@ -245,7 +313,7 @@ test "two intakes can share a report and an archive" with scenarios {
       },
     )
 
-    if operation == 120 { expect second is none }
+    if operation == 160 { expect second is none }
     if second is none { return }
     wait(5s)
     expect volumes().sorted() == ["a 288.000", "a 36.000"] and names_in("archive") == "a a.2"

@@ -17,7 +17,8 @@ type Leftover { stat: io.Stat, since: MonotonicTime, next_try: MonotonicTime }
 type Watcher {
   intake: Intake,
   settle: Duration,
-  leftovers: Map<Text, Leftover> = Map(),
+  // By the file's name, and whether it's held.
+  leftovers: Map<(Text, Bool), Leftover> = Map(),
   // The files that were written to and not yet closed. This covers other users' files too.
   unclosed: Set<Text> = Set(),
 }
@@ -56,13 +57,14 @@ fn Watcher.sweep(edit self) {
   for arrival in @intake.folders.arrivals() {
     if not tasks.yield_now() { return }
     now = Clock.monotonic()
+    key = (arrival.name, arrival.is_held)
     var leftover = Leftover { stat: arrival.stat, since: now, next_try: now }
-    if earlier.get(arrival.name) is some(known) and known.stat == arrival.stat { leftover = known }
+    if earlier.get(key) is some(known) and known.stat == arrival.stat { leftover = known }
     if now >= leftover.next_try {
       leftover.next_try = @try_file(arrival, leftover.since) else continue
     }
 
-    @leftovers[arrival.name] = leftover
+    @leftovers[key] = leftover
   }
 }
 

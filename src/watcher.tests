@@ -29,3 +29,14 @@ test "a close that's never reported only delays a file by the settle time" {
   watcher.sweep()
   expect Fs.files.has("archive/a")
 }
+
+test "a scan that a crash left held keeps its name, even if a new one has that too" {
+  var watcher = watcher_after_write()
+  Fs.files["drop/.cavity-intake/a"] = octahedron_file(6000)
+  watcher.note(unix.Change { id: 1, kind: :closed_after_write, name: "a".bytes })
+  watcher.sweep()
+
+  lines = io.read_text("report.csv").lines()[1..].map(line => line.split(',').list()[..2].join(" "))
+  expect lines == ["a 288.000", "a 36.000"]
+  expect Fs.files.keys().sorted() == ["archive/a", "archive/a.2", "report.csv"]
+}

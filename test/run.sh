@@ -58,6 +58,11 @@ cp scan "drop/$odd"
 for name in renamed.cav linked.cav "$odd"; do wait_for test -e "archive/$name"; done
 test "$(wc -l < report.csv)" = 6
 
+# A scan that a crash left on its way out is taken in under its own name.
+cp scan drop/.held; mv drop/.held drop/.cavity-intake/held.cav
+wait_for test -e archive/held.cav
+grep -q '^held.cav,' report.csv
+
 # Clearing the archive away doesn't stop the work.
 rm -r archive
 cp scan drop/later.cav
