@@ -31,18 +31,48 @@ fn is_temporary(name: Str) -> Bool { name.starts_with(".") or name.ends_with("~"
 fn Folders.holding(self) -> Path { "{@drop}/.cavity-intake" }
 
 pub fn Folders.path_of(self, arrival: Arrival) -> Path {
-  if arrival.is_held { "{@holding()}/{arrival.name}" } else { "{@drop}/{arrival.name}" }
+  file_in(if arrival.is_held { @holding() } else { @drop }, arrival.name)
 }
+
+fn file_in(folder: Path, name: Str) -> Path { "{folder}/{name}" }
 
 // Whether this is still the file that was listed, and nobody is known to have it open for writing.
 // Linux only tells that of the user's own files.
 pub fn is_at_rest(path: Path, listed: io.Stat) -> Bool {
+  claim if succeeds {
+    result
+      == (io.stat_no_follow(path) returned some(listed)
+        and io.is_open_for_writing(path) never returned some(true))
+  }
+
   io.stat_no_follow(path) == listed and io.is_open_for_writing(path) != true
 }
 
 // Moves a file out of the drop folder, and returns its new name. If the logger has begun another
 // scan under its name, that stays in the drop folder, and the result is none.
 pub fn Folders.move_out(self, arrival: Arrival, destination: Destination) -> Text? {
+  // Nothing is removed or replaced, and only the file that was listed leaves the drop folder.
+  claim never uses files except [files.read, io.make_folders, io.rename_new]
+  claim before io.rename_new(from, to, _) {
+    held = file_in(@holding(), arrival.name)
+    (from == @path_of(arrival) and to == held)
+      or (from == held and to == file_in(@drop, arrival.name))
+      or (from == held and last is_at_rest(held, arrival.stat) returned true)
+  }
+
+  // A new name is in the destination's folder, and a file only stays if it's in use.
+  claim before move_to_free_name(_, folder, _) {
+    folder == if destination is :archive { @archive } else { @rejects }
+  }
+
+  claim if succeeds {
+    if result is some(new_name) {
+      move_to_free_name returned new_name
+    } else {
+      is_at_rest returned false
+    }
+  }
+
   folder = match destination {
     :archive => @archive
     :rejects => @rejects
@@ -52,7 +82,7 @@ pub fn Folders.move_out(self, arrival: Arrival, destination: Destination) -> Tex
   if not is_at_rest(@path_of(arrival), arrival.stat) { return none }
 
   // A rename can't be made to depend on which file has the name, so hold it and look again.
-  held: Path = "{@holding()}/{arrival.name}"
+  held = file_in(@holding(), arrival.name)
   if not arrival.is_held {
     io.make_folders(@holding())
     io.rename_new(@path_of(arrival), held)
@@ -72,14 +102,18 @@ pub fn Folders.move_out(self, arrival: Arrival, destination: Destination) -> Tex
 // If the name has been taken again, or this fails, the file stays held and is taken in from there.
 // Under any other name, it could be counted twice.
 fn Folders.put_back(self, held: Path, name: Str) {
-  io.rename_new(held, "{@drop}/{name}") catch _ {}
+  io.rename_new(held, file_in(@drop, name)) catch _ {}
 }
 
 // Tries the name itself, and then NAME.2, NAME.3 and so on. Returns the one that was free.
 fn move_to_free_name(from: Path, folder: Path, name: Str) -> Text {
+  claim if succeeds {
+    any io.rename_new(moved, to, _) returned _ { moved == from and to == file_in(folder, result) }
+  }
+
   var candidate: Text = name, number = 1
   loop {
-    io.rename_new(from, "{folder}/{candidate}") catch io.Error { reason: :exists, .. } {
+    io.rename_new(from, file_in(folder, candidate)) catch io.Error { reason: :exists, .. } {
       number += 1
       candidate = "{name.first_bytes(max_stem_bytes)}.{number}"
       continue

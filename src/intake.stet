@@ -1,6 +1,6 @@
 // Takes in one file: reports and archives it, rejects it, or leaves it for later.
 import io
-import ./folders { Arrival, Folders }
+import ./folders { Arrival, Destination, Folders }
 import ./report
 import ./scan { Defect }
 import ./void
@@ -25,19 +25,46 @@ pub fn Intake.take_in(self, arrival: Arrival, is_abandoned: Bool) -> Outcome {
     }
   }
 
-  // Only a file whose trailer agrees gets a line, and a file that's rejected gets none.
-  claim before report.line_for(_, contents, _) {
-    any scan.decode(bytes) returned decoded {
-      bytes == contents and scan.trailer_agrees(contents, decoded)
-    }
+  // Only a file whose trailer agrees gets a line, and a file that's rejected gets none. The line
+  // has this file's name, and the hash and the measurements of the bytes that were read from it.
+  claim before report.line_for(name, contents, measured) {
+    name == arrival.name
+      and was_read(@folders.path_of(arrival), contents)
+      and any scan.decode(bytes) returned decoded {
+        bytes == contents
+          and scan.trailer_agrees(contents, decoded)
+          and scan.is_read_from(contents, decoded)
+          and any void.measure(of) returned answer { of == decoded and identical(answer, measured) }
+      }
   }
 
-  claim before report.append(_, line) { report.line_for returned line }
+  claim before report.append(path, line) { path == @report and report.line_for returned line }
   claim if succeeds and result is :rejected(_, _) { report.append never called }
 
   // A file that decodes is never rejected, and no other is archived.
   claim before Folders.move_out(_, _, destination) {
     (destination is :archive) == (scan.decode returned _)
+  }
+
+  // The file goes where its own contents say. No scan is too large: see `no_scan_is_too_large`.
+  claim before Folders.move_out(among, moved, destination) {
+    identical(among, @folders)
+      and moved == arrival
+      and (arrival.stat.size > scan.max_file_size or any io.read(path, _) returned contents {
+        path == @folders.path_of(arrival) and destination == due(contents, is_abandoned)
+      })
+  }
+
+  // Unless a file call fails, a file only stays if it's in use or may be unfinished.
+  claim if succeeds {
+    match result {
+      :archived(new_name, _) => Folders.move_out(destination: :archive) returned some(new_name)
+      :rejected(new_name, _) => Folders.move_out(destination: :rejects) returned some(new_name)
+      :in_use => folders.is_at_rest returned false
+      :awaiting_trailer => any io.read(path, _) returned contents {
+        path == @folders.path_of(arrival) and due(contents, is_abandoned) is none
+      }
+    }
   }
 
   path = @folders.path_of(arrival)
@@ -54,6 +81,16 @@ pub fn Intake.take_in(self, arrival: Arrival, is_abandoned: Bool) -> Outcome {
   report.append(@report, report.line_for(arrival.name, contents, measured))
   new_name = @folders.move_out(arrival, :archive) else return :in_use
   :archived(new_name, measured.volume)
+}
+
+spec fn was_read(path: Path, contents: [u8]) -> Bool {
+  any io.read(from, _) returned bytes { from == path and bytes == contents }
+}
+
+// Where a file with these contents belongs, or none if more of it may come.
+spec fn due(contents: [u8], is_abandoned: Bool) -> Destination? {
+  if scan.is_well_formed(contents) { return :archive }
+  if scan.has_trailer(contents) or is_abandoned { :rejects } else { none }
 }
 
 fn Intake.reject(self, arrival: Arrival, defect: Defect) -> Outcome {

@@ -21,6 +21,21 @@ pub type Line { name: Text, hash: Text, text: Text } where not text.has('\n'), n
 
 // The hash tells apart scans that have the same name.
 pub fn line_for(name: Str, contents: [u8], void: Void) -> Line {
+  claim result.name == unquoted(name_cell(name))
+  claim result.hash == codec.hex(sha256.sha256(contents))
+
+  // These are the heading's columns.
+  claim result.text
+    == name_cell(name)
+      + ",{three_places(void.volume)}"
+      + ",{three_places(void.bounds.low.x)}"
+      + ",{three_places(void.bounds.low.y)}"
+      + ",{three_places(void.bounds.low.z)}"
+      + ",{three_places(void.bounds.high.x)}"
+      + ",{three_places(void.bounds.high.y)}"
+      + ",{three_places(void.bounds.high.z)}"
+      + ",{result.hash}"
+
   (low, high) = (void.bounds.low, void.bounds.high)
   numbers = [void.volume, low.x, low.y, low.z, high.x, high.y, high.z].map(three_places)
   cell = name_cell(name)
@@ -38,13 +53,15 @@ fn name_cell(name: Str) -> Text {
 fn unquoted(cell: Str) -> Str { cell.strip_prefix("\"")?.strip_suffix("\"") else cell }
 
 fn three_places(number: F64) -> Text {
+  claim result == number.to_fixed(3) or (result == "0.000" and number.to_fixed(3) == "-0.000")
+
   text = number.to_fixed(3)
   if text == "-0.000" { "0.000" } else { text }
 }
 
 pub fn create_if_missing(path: Path) {
   io.update(path, saved => {
-    claim result.starts_with(saved else [])
+    claim result == (saved else heading.bytes)
 
     copy (saved else heading.bytes)
   })
@@ -53,7 +70,9 @@ pub fn create_if_missing(path: Path) {
 // The line is on the disk when this returns. The file is replaced and not written in place, since
 // a power failure could then leave part of a line, and part of a volume looks like a whole one.
 pub fn append(path: Path, line: Line) {
-  claim if succeeds { io.update returned _ }
+  claim never uses files except [io.update]
+  claim io.update.calls.size <= 1
+  claim if succeeds { io.update(path) returned _ }
 
   io.update(path, saved => {
     // Nothing that was saved is lost, and the scan has a line, but never gets a second.
