@@ -15,10 +15,6 @@ proof fn line_has_hash(row: [u8], name: [u8], hash: [u8]) {
 
 proof fn contains_end(text: [u8], start: [u8], end: [u8]) {
   claim if text.contains(start + end) { text.contains(end) }
-
-  prove every at in 0..text.size + 1 {
-    if appears_at(text, start + end, at) { appears_at(text, end, at + start.size) }
-  }
 }
 
 // `closed` is the report once its last line has a newline.
@@ -39,12 +35,5 @@ proof fn appending_adds_one_row(report: [u8], closed: [u8], line: Line) {
 proof fn rows_join(first: [u8], second: [u8]) {
   claim rows_of(first + "\n" + second) == rows_of(first) + rows_of(second)
 
-  whole = first + "\n" + second
-  if first.find_where(byte => byte is 10 | 13) is some(end) {
-    find_at(whole, byte => byte is 10 | 13, end)
-    prove whole[end + 1..] == first[end + 1..] + "\n" + second
-    rows_join(first[end + 1..], second)
-  } else {
-    find_at(whole, byte => byte is 10 | 13, first.size)
-  }
+  if first.find_where(byte => byte is 10 | 13) is some(end) { rows_join(first[end + 1..], second) }
 }

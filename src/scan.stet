@@ -145,6 +145,7 @@ fn decode_rings(bytes: [u8], readings_per_ring: u16) -> List<Ring> fails Defect 
   ring_size = ring.encoded_size(readings_per_ring)
   var rings = List<Ring>(), rest = bytes
   while not rest.is_empty() {
+    // The rings so far are the bytes before `rest`, and only `rest` can still be at fault.
     invariant rest.size <= bytes.size and rest == bytes[bytes.size - rest.size..]
     invariant are_rings_of(bytes[..bytes.size - rest.size], rings)
     invariant are_rings(bytes, ring_size, -1) == are_rings(rest, ring_size, last_angle(rings))
