@@ -39,6 +39,7 @@ fn file_in(folder: Path, name: Str) -> Path { "{folder}/{name}" }
 // Whether this is still the file that was listed, and nobody is known to have it open for writing.
 // Linux only tells that of the user's own files.
 pub fn is_at_rest(path: Path, listed: io.Stat) -> Bool {
+  claim if succeeds { io.stat_no_follow(path) called }
   claim if succeeds {
     result
       == (io.stat_no_follow(path) returned some(listed)
