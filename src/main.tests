@@ -265,6 +265,36 @@ test "first_rename is the operation that takes a scan from its name" with scenar
   })
 }
 
+// As `cp -p` would, from a logger whose clock isn't set. Scans that were made with the same
+// settings have the same size, so the file's Stat doesn't change.
+fn rewrite_in_place(path: Path, contents: [u8]) {
+  before = io.stat(path) else fail io.error(path, :missing)
+  io.open_to_write(path).write_at(0, contents)
+  file_details.set_times(path, before.modified, before.modified)
+  expect io.stat(path) == before
+}
+
+test "a scan that's rewritten in place isn't archived under the old one's line" with scenarios {
+  on_machine(() => {
+    _ = start_intake()
+    write_file("drop/a", octahedron_file(3000))
+    _ = sim.pause_at_file_operation(
+      first_rename,
+      1m,
+      () => wait(1s),
+      _ => {
+        main_host().run_function(() => {
+          rewrite_in_place("drop/a", octahedron_file(6000)) catch e { panic("{e}") }
+        })
+      },
+    )
+
+    wait(5s)
+    expect read_file_bytes("archive/a") == octahedron_file(6000)
+    expect volumes() == ["a 36.000", "a 288.000"]
+  })
+}
+
 test "a scan that takes another's name is reported once, through a kill or a power failure"
     with scenarios {
   on_machine(() => {
