@@ -55,6 +55,13 @@ pub fn Intake.take_in(self, arrival: Arrival, is_abandoned: Bool) -> Outcome {
       })
   }
 
+  // A file's name, size and time don't tell what's in it. The bytes that leave are the ones that
+  // were judged, as a read shows once the file is where the logger can't open it.
+  claim before folders.move_to_free_name(from, _, _) {
+    arrival.stat.size > scan.max_file_size
+      or (last io.read(path, _) returned leaving and path == from and was_judged(leaving))
+  }
+
   // Unless a file call fails, a file only stays if it's in use or may be unfinished.
   claim if succeeds {
     match result {
@@ -85,6 +92,11 @@ pub fn Intake.take_in(self, arrival: Arrival, is_abandoned: Bool) -> Outcome {
 
 spec fn was_read(path: Path, contents: [u8]) -> Bool {
   any io.read(from, _) returned bytes { from == path and bytes == contents }
+}
+
+spec fn was_judged(contents: [u8]) -> Bool {
+  (any scan.decode(bytes) returned _ { bytes == contents })
+    or any scan.decode(bytes) failed _ { bytes == contents }
 }
 
 // Where a file with these contents belongs, or none if more of it may come.

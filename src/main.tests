@@ -295,6 +295,34 @@ test "a scan that's rewritten in place isn't archived under the old one's line" 
   })
 }
 
+test "whenever a scan or a damaged file is rewritten, what leaves is what was judged"
+    with scenarios {
+  on_machine(() => {
+    _ = start_intake()
+    write_file("drop/a", each(octahedron_file(3000), miscounted_file()))
+    operation = each(1..=80)
+    (_, is_rewritten) = sim.pause_at_file_operation(
+      operation,
+      1m,
+      () => wait(1s),
+      _ => {
+        if read_file_bytes("drop/a") is none { return false }
+        main_host().run_function(() => {
+          rewrite_in_place("drop/a", octahedron_file(6000)) catch e { panic("{e}") }
+        })
+
+        true
+      },
+    )
+
+    if operation == 80 { expect is_rewritten is none }
+    if is_rewritten != true { return }
+    wait(5s)
+    expect_archive_is_reported()
+    expect names_in("archive") == "a" and volumes().last() == "a 288.000"
+  })
+}
+
 test "a scan that takes another's name is reported once, through a kill or a power failure"
     with scenarios {
   on_machine(() => {
