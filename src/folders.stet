@@ -49,9 +49,24 @@ pub fn is_at_rest(path: Path, listed: io.Stat) -> Bool {
   io.stat_no_follow(path) == listed and io.is_open_for_writing(path) != true
 }
 
-// Moves a file out of the drop folder, and returns its new name. If the logger has begun another
-// scan under its name, that stays in the drop folder, and the result is none.
-pub fn Folders.move_out(self, arrival: Arrival, destination: Destination) -> Text? {
+// A file can be rewritten and keep its size and its time, so only a second read can tell.
+fn still_has(path: Path, contents: [u8]) -> Bool {
+  claim if succeeds {
+    last io.read(path, _) returned now and result == (now == contents)
+  }
+
+  io.read(path, contents.size) == contents
+}
+
+// Moves a file out of the drop folder, and returns its new name. `contents` is what was read from
+// it, if it was read. If the logger has begun another scan under its name, that stays in the drop
+// folder, and the result is none.
+pub fn Folders.move_out(
+  self,
+  arrival: Arrival,
+  destination: Destination,
+  contents: [u8]?,
+) -> Text? {
   // Nothing is removed or replaced, and only the file that was listed leaves the drop folder.
   claim never uses files except [files.read, io.make_folders, io.rename_new]
   claim before io.rename_new(from, to, _) {
@@ -66,11 +81,17 @@ pub fn Folders.move_out(self, arrival: Arrival, destination: Destination) -> Tex
     folder == if destination is :archive { @archive } else { @rejects }
   }
 
+  claim before move_to_free_name(from, _, _) {
+    if contents is some(expected) {
+      last io.read(path, _) returned leaving and path == from and leaving == expected
+    }
+  }
+
   claim if succeeds {
     if result is some(new_name) {
       move_to_free_name returned new_name
     } else {
-      is_at_rest returned false
+      is_at_rest returned false or still_has returned false
     }
   }
 
@@ -89,7 +110,8 @@ pub fn Folders.move_out(self, arrival: Arrival, destination: Destination) -> Tex
     io.rename_new(@path_of(arrival), held)
   }
 
-  if not is_at_rest(held, arrival.stat) {
+  if not is_at_rest(held, arrival.stat)
+      or (contents is some(bytes) and not still_has(held, bytes)) {
     @put_back(held, arrival.name)
     return none
   }

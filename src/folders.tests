@@ -18,40 +18,40 @@ test "folders, links and temporary files aren't arrivals" {
 }
 
 test "a name that's taken gets a number, and nothing is replaced" {
-  expect folders.move_out(deliver("a", "first"), :archive) == "a"
-  expect folders.move_out(deliver("a", "second"), :archive) == "a.2"
-  expect folders.move_out(deliver("a", "third"), :archive) == "a.3"
-  expect folders.move_out(deliver("a", "fourth"), :rejects) == "a"
+  expect folders.move_out(deliver("a", "first"), :archive, "first") == "a"
+  expect folders.move_out(deliver("a", "second"), :archive, "second") == "a.2"
+  expect folders.move_out(deliver("a", "third"), :archive, "third") == "a.3"
+  expect folders.move_out(deliver("a", "fourth"), :rejects, "fourth") == "a"
   expect io.read_text("archive/a") == "first" and io.read_text("archive/a.2") == "second"
   expect Fs.files.keys().sorted() == ["archive/a", "archive/a.2", "archive/a.3", "rejects/a"]
 }
 
 test "the longest name can get a number too" {
   name = "x".repeat(255)
-  expect folders.move_out(deliver(name, "first"), :archive) == name
-  expect folders.move_out(deliver(name, "second"), :archive) == "{"x".repeat(230)}.2"
+  expect folders.move_out(deliver(name, "first"), :archive, "first") == name
+  expect folders.move_out(deliver(name, "second"), :archive, "second") == "{"x".repeat(230)}.2"
 }
 
 test "a file that was replaced since it was listed stays" {
   listed = deliver("a", "first")
   _ = deliver("a", "second")
-  expect folders.move_out(listed, :archive) is none
+  expect folders.move_out(listed, :archive, "first") is none
   expect FileControl.rename_new_in never called
 }
 
 test "a file that's open for writing stays" {
   listed = deliver("a", "first")
   file = io.open_to_write("drop/a")
-  expect folders.move_out(listed, :archive) is none
+  expect folders.move_out(listed, :archive, "first") is none
   file.close()
-  expect folders.move_out(listed, :archive) == "a"
+  expect folders.move_out(listed, :archive, "first") == "a"
 }
 
 test "a file that can't be moved on is put back" {
   listed = deliver("a", "first")
   io.make_folders("archive")
   file_details.chmod("archive", 0o555)
-  expect folders.move_out(listed, :archive) fails io.Error { reason: :denied, .. }
+  expect folders.move_out(listed, :archive, "first") fails io.Error { reason: :denied, .. }
   expect Fs.files.keys() == ["drop/a"]
 }
 
@@ -59,8 +59,9 @@ test "a held file is listed first, and a newer one of its name can't replace it"
   Fs.files["drop/.cavity-intake/a"] = "older".bytes
   Fs.files["drop/a"] = "newer".bytes
   [held, newer] = folders.arrivals() else panic("there are two files")
-  expect folders.move_out(newer, :archive) fails io.Error { reason: :exists, .. }
+  expect folders.move_out(newer, :archive, "newer") fails io.Error { reason: :exists, .. }
 
-  expect folders.move_out(held, :archive) == "a" and folders.move_out(newer, :archive) == "a.2"
+  expect folders.move_out(held, :archive, "older") == "a"
+    and folders.move_out(newer, :archive, "newer") == "a.2"
   expect io.read_text("archive/a") == "older" and io.read_text("archive/a.2") == "newer"
 }

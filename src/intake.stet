@@ -17,7 +17,7 @@ pub type Outcome =
 // After a failure or a crash, it's safe to call this again.
 pub fn Intake.take_in(self, arrival: Arrival, is_abandoned: Bool) -> Outcome {
   // A file is archived only once its line has been saved.
-  claim before Folders.move_out(_, moved, destination) {
+  claim before Folders.move_out(_, moved, destination, _) {
     if destination is :archive {
       any report.line_for(name, _, _) returned line {
         name == moved.name and report.append(line: line) returned _
@@ -42,12 +42,12 @@ pub fn Intake.take_in(self, arrival: Arrival, is_abandoned: Bool) -> Outcome {
   claim if succeeds and result is :rejected(_, _) { report.append never called }
 
   // A file that decodes is never rejected, and no other is archived.
-  claim before Folders.move_out(_, _, destination) {
+  claim before Folders.move_out(_, _, destination, _) {
     (destination is :archive) == (scan.decode returned _)
   }
 
   // The file goes where its own contents say. No scan is too large: see `no_scan_is_too_large`.
-  claim before Folders.move_out(among, moved, destination) {
+  claim before Folders.move_out(among, moved, destination, _) {
     identical(among, @folders)
       and moved == arrival
       and (arrival.stat.size > scan.max_file_size or any io.read(path, _) returned contents {
@@ -67,7 +67,7 @@ pub fn Intake.take_in(self, arrival: Arrival, is_abandoned: Bool) -> Outcome {
     match result {
       :archived(new_name, _) => Folders.move_out(destination: :archive) returned some(new_name)
       :rejected(new_name, _) => Folders.move_out(destination: :rejects) returned some(new_name)
-      :in_use => folders.is_at_rest returned false
+      :in_use => folders.is_at_rest returned false or folders.still_has returned false
       :awaiting_trailer => any io.read(path, _) returned contents {
         path == @folders.path_of(arrival) and due(contents, is_abandoned) is none
       }
@@ -76,17 +76,17 @@ pub fn Intake.take_in(self, arrival: Arrival, is_abandoned: Bool) -> Outcome {
 
   path = @folders.path_of(arrival)
   if not folders.is_at_rest(path, arrival.stat) { return :in_use }
-  if arrival.stat.size > scan.max_file_size { return @reject(arrival, :too_large) }
+  if arrival.stat.size > scan.max_file_size { return @reject(arrival, :too_large, none) }
 
   contents = io.read(path, scan.max_file_size)
   decoded = scan.decode(contents) catch defect {
     if defect is :no_trailer and not is_abandoned { return :awaiting_trailer }
-    return @reject(arrival, defect)
+    return @reject(arrival, defect, contents)
   }
 
   measured = void.measure(decoded)
   report.append(@report, report.line_for(arrival.name, contents, measured))
-  new_name = @folders.move_out(arrival, :archive) else return :in_use
+  new_name = @folders.move_out(arrival, :archive, contents) else return :in_use
   :archived(new_name, measured.volume)
 }
 
@@ -105,7 +105,7 @@ spec fn due(contents: [u8], is_abandoned: Bool) -> Destination? {
   if scan.has_trailer(contents) or is_abandoned { :rejects } else { none }
 }
 
-fn Intake.reject(self, arrival: Arrival, defect: Defect) -> Outcome {
-  new_name = @folders.move_out(arrival, :rejects) else return :in_use
+fn Intake.reject(self, arrival: Arrival, defect: Defect, contents: [u8]?) -> Outcome {
+  new_name = @folders.move_out(arrival, :rejects, contents) else return :in_use
   :rejected(new_name, defect)
 }
