@@ -323,6 +323,24 @@ test "whenever a scan or a damaged file is rewritten, what leaves is what was ju
   })
 }
 
+test "a scan that's renamed just after it gets its line doesn't get another" with scenarios {
+  on_machine(() => {
+    _ = start_intake()
+    write_file("drop/a.tmp", octahedron_file(3000))
+    _ = sim.pause_at_file_operation(
+      first_rename,
+      1m,
+      () => wait(1s),
+      _ => {
+        main_host().run_function(() => io.rename("drop/a.tmp", "drop/a") catch e { panic("{e}") })
+      },
+    )
+
+    wait(5s)
+    expect names_in("archive") == "a" and volumes() == ["a.tmp 36.000"]
+  })
+}
+
 test "a scan that takes another's name is reported once, through a kill or a power failure"
     with scenarios {
   on_machine(() => {
