@@ -17,7 +17,7 @@ const byte_order_mark = "\u{feff}"
 // whole text, since a spreadsheet that saves the report writes the rest in its own way. The name is
 // as its cell has it, less any quotes around that.
 pub type Line { name: Text, hash: Text, text: Text } where not text.has('\n'), not text.has('\r')
-  claim is_line_of(@text, @name, @hash)
+  claim is_line_of(@text, @hash)
 
 // The hash tells apart scans that have the same name.
 pub fn line_for(name: Str, contents: [u8], void: Void) -> Line {
@@ -111,9 +111,9 @@ fn with_line(report: [u8], line: Line) -> List<u8> {
 }
 
 fn Line.is_repeat_of(self, row: [u8]) -> Bool {
-  claim result == is_line_of(row, @name, @hash)
+  claim result == is_line_of(row, @hash)
 
-  proof line_has_hash(row, @name, @hash)
+  proof line_has_hash(row, @hash)
   if not row.contains(@hash) { return false }
   [",", ";", "\t"].any(separator => {
     has_name = ["", byte_order_mark].any(mark => {
@@ -127,16 +127,14 @@ fn Line.is_repeat_of(self, row: [u8]) -> Bool {
 // How many of the report's lines are about the same scan as this one. Lines may end in LF, CR LF or
 // CR, and the last may be open. The code mustn't share these three definitions with the claims.
 spec fn times_listed(report: [u8], line: Line) -> Int {
-  rows_of(report).count(row => is_line_of(row, line.name, line.hash))
+  rows_of(report).count(row => is_line_of(row, line.hash))
 }
 
 spec fn rows_of(report: [u8]) -> List<List<u8>> { report.split_where(byte => byte is 10 | 13) }
 
-// Whether the row's first cell is the name, and a later one has the hash. Either may be in quotes.
-spec fn is_line_of(row: [u8], name: [u8], hash: [u8]) -> Bool {
+// Whether a cell after the first begins with the hash, in quotes or not. The name plays no part.
+spec fn is_line_of(row: [u8], hash: [u8]) -> Bool {
   any separator in [",", ";", "\t"] {
-    (any mark in ["", "\u{feff}"] {
-      any quote in ["", "\""] { row.starts_with(mark + quote + name + quote + separator) }
-    }) and any quote in ["", "\""] { row.contains(separator + quote + hash) }
+    any quote in ["", "\""] { row.contains(separator + quote + hash) }
   }
 }

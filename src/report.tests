@@ -87,13 +87,15 @@ fn Dialect.save(self, report: [u8]) -> List<u8> {
   ])
 }
 
-test "a scan of any name is found again after a spreadsheet has saved the report" (
+test "a scan is found again under any name, after a spreadsheet has saved the report" (
   name: Text,
+  later_name: Text,
   dialect: Dialect,
 ) {
   line = line_for(name, "abc", stope)
   saved = dialect.save(with_line(heading, line))
   expect with_line(saved, line) == saved
+  expect with_line(saved, line_for(later_name, "abc", stope)) == saved
 }
 
 // Some of these are the start or the end of another, or are like another's cell.

@@ -1,8 +1,8 @@
 // Steps in the proofs of report.stet.
 part of report
 
-proof fn line_has_hash(row: [u8], name: [u8], hash: [u8]) {
-  claim if is_line_of(row, name, hash) { row.contains(hash) }
+proof fn line_has_hash(row: [u8], hash: [u8]) {
+  claim if is_line_of(row, hash) { row.contains(hash) }
 
   prove every separator in [",", ";", "\t"] {
     every quote in ["", "\""] {
@@ -25,7 +25,7 @@ proof fn appending_adds_one_row(report: [u8], closed: [u8], line: Line) {
   earlier = closed[..closed.size - 1]
   prove closed == earlier + "\n" + []
   prove closed + line.text + "\n" == earlier + "\n" + (line.text + "\n" + [])
-  prove not is_line_of([], line.name, line.hash)
+  prove not is_line_of([], line.hash)
   prove rows_of([]) == [[]] and rows_of(line.text) == [line.text]
   rows_join(earlier, [])
   rows_join(earlier, line.text + "\n" + [])
