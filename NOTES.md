@@ -3,7 +3,7 @@
 ## Open questions
 - **What are the logger's bytes?** SPEC.md names the parts of a scan but no layout, so README.md defines one. It has no mark for a reading with no echo, so every reading counts as a distance, even 0. If the real logger has such a mark, those readings will need filling in.
 - **What does rotating a ring mean?** Here, the ring starts at another angle, and each reading still belongs to the angle at which it was taken. Moving one ring's readings to other angles twists the void, which does change its volume.
-- **Is a copy of a scan under another name the same scan?** Here it isn't, so it gets a line of its own, with the same hash. Going by the hash alone would also survive a spreadsheet that rewrites a name, such as 007 to 7.
+- **Is a copy of a scan under another name the same scan?** Here it is, so it gets no line of its own. A copy can't be told from a file that was renamed while it was taken in, and that mustn't be counted twice. So a scan that was dropped under the wrong name keeps that name in the report, until someone edits or removes its line.
 
 ## Rules that must always hold
 1. A file whose trailer has the wrong length or ring count goes to the rejects folder, and adds nothing to the report.
@@ -18,7 +18,7 @@
 - Other programs' subfolders, symbolic links, pipes, and names that start with a dot or end in ~ are ignored.
 - A file leaves by way of .cavity-intake, a folder that the intake keeps inside the drop folder. A file that a crash leaves there is taken in from there, under its own name. Until it has gone, a newer file of that name can't be moved.
 - A name that's taken in the archive or the rejects folder gets a number, as in a.cav.2. The report keeps the logger's name, and its hash tells such scans apart.
-- A file with the name and the contents of one that's already in the report is archived without a second line. The report is searched for a line that has the name as its first cell and the hash in a later one, so a spreadsheet may save it with other line ends, quotes or number formats, with semicolons or tabs, sorted, or with more columns.
+- A file with the contents of one that's already in the report is archived without a second line. The report is searched for its hash, so a spreadsheet may save it with other line ends, quotes, names or number formats, with semicolons or tabs, sorted, or with more columns.
 - A file with a bad header or a bad ring is rejected at once too, and so is one that's larger than any scan.
 - A file that's known to be open for writing waits for its close, however long that takes. Linux only tells that of the intake's own user's files, unless it runs as root. Another user's open file waits for its close or for the settle time.
 - The folder is also checked every 2 seconds, since a write from another machine to a network share sends no event.

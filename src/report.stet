@@ -11,17 +11,12 @@ part report_lemmas
 pub const heading = "file,volume_m3,"
   + "min_east_m,min_north_m,min_elevation_m,max_east_m,max_north_m,max_elevation_m,sha256\n"
 
-const byte_order_mark = "\u{feff}"
-
-// A scan's line, without its newline. The scan is known by its name and its hash, and not by the
-// whole text, since a spreadsheet that saves the report writes the rest in its own way. The name is
-// as its cell has it, less any quotes around that.
-pub type Line { name: Text, hash: Text, text: Text } where not text.has('\n'), not text.has('\r')
+// A scan's line, without its newline. The scan is known by its hash alone, since its file may be
+// renamed while it's taken in, and a spreadsheet that saves the report rewrites the other cells.
+pub type Line { hash: Text, text: Text } where not text.has('\n'), not text.has('\r')
   claim is_line_of(@text, @hash)
 
-// The hash tells apart scans that have the same name.
 pub fn line_for(name: Str, contents: [u8], void: Void) -> Line {
-  claim result.name == unquoted(name_cell(name))
   claim result.hash == codec.hex(sha256.sha256(contents))
 
   // These are the heading's columns.
@@ -38,9 +33,8 @@ pub fn line_for(name: Str, contents: [u8], void: Void) -> Line {
 
   (low, high) = (void.bounds.low, void.bounds.high)
   numbers = [void.volume, low.x, low.y, low.z, high.x, high.y, high.z].map(three_places)
-  cell = name_cell(name)
   hash = codec.hex(sha256.sha256(contents))
-  Line { name: unquoted(cell), hash, text: "{cell},{numbers.join(",")},{hash}" }
+  Line { hash, text: "{name_cell(name)},{numbers.join(",")},{hash}" }
 }
 
 // Only the name goes through the writer, which would put quotes around negative coordinates.
@@ -49,8 +43,6 @@ fn name_cell(name: Str) -> Text {
   writer.write_row([printf.replace_control_chars(name)])
   writer.take_text().trim_suffix("\n")
 }
-
-fn unquoted(cell: Str) -> Str { cell.strip_prefix("\"")?.strip_suffix("\"") else cell }
 
 fn three_places(number: F64) -> Text {
   claim result == number.to_fixed(3) or (result == "0.000" and number.to_fixed(3) == "-0.000")
@@ -116,11 +108,7 @@ fn Line.is_repeat_of(self, row: [u8]) -> Bool {
   proof line_has_hash(row, @hash)
   if not row.contains(@hash) { return false }
   [",", ";", "\t"].any(separator => {
-    has_name = ["", byte_order_mark].any(mark => {
-      row.starts_with("{mark}{@name}{separator}") or row.starts_with("{mark}\"{@name}\"{separator}")
-    })
-
-    has_name and (row.contains("{separator}{@hash}") or row.contains("{separator}\"{@hash}"))
+    row.contains("{separator}{@hash}") or row.contains("{separator}\"{@hash}")
   })
 }
 

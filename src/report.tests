@@ -29,7 +29,7 @@ test "a name can't run as a formula in a spreadsheet" {
 
 test "each line is added once, below the heading"
     with Fs, Disk, FileInfo, FileControl = FakeDisk.new() {
-  (first, second) = (line_for("ab", "", stope), line_for("b", "", stope))
+  (first, second) = (line_for("ab", "1", stope), line_for("b", "2", stope))
   for line in [first, second, first] { append("report.csv", line) }
   expect io.read_text("report.csv") == "{heading}{first.text}\n{second.text}\n"
 }
@@ -47,7 +47,9 @@ data Dialect {
   has_byte_order_mark: Bool,
   leaves_last_line_open: Bool,
   shortens_numbers: Bool,
+  rewrites_names: Bool,
   adds_a_column: Bool,
+  numbers_the_rows: Bool,
   reverses_rows: Bool,
 }
 
@@ -71,12 +73,14 @@ fn Dialect.cell(self, value: Str) -> Text {
 fn Dialect.save(self, report: [u8]) -> List<u8> {
   var rows = csv.rows(report.utf8_lossy(), ',')
   if @reverses_rows { rows.reverse() }
-  for edit row in rows {
+  for index, edit row in rows {
     if @shortens_numbers {
       for edit number in row[1..8] { number = number.trim_suffix(".000").replace(".", ",") }
     }
 
+    if @rewrites_names { row[0] = "7" }
     if @adds_a_column { row.push("checked") }
+    if @numbers_the_rows { row.insert(0, "{index}") }
   }
 
   lines = rows.map(row => row.map(value => @cell(value)).join(@separator.character))
@@ -102,23 +106,24 @@ test "a scan is found again under any name, after a spreadsheet has saved the re
 const names = ["a", "ab", "ba", "a,b", "a;b", "a,", "\"a\"", "a\"", "file", "=a"]
 
 type NameIndex = Int where 0 <= it < 10
-type Step = add(NameIndex, is_second_scan: Bool) | save(Dialect)
+type ScanNumber = Int where 0 <= it < 10
+type Step = add(NameIndex, ScanNumber) | save(Dialect)
 
-test "a scan gets a line just if none with its name and contents came before" (steps: List<Step>) {
-  var report = copy heading.bytes, as_written = copy heading.bytes, seen = Set<(Int, Bool)>()
+test "a scan gets a line just if none with its contents came before" (steps: List<Step>) {
+  var report = copy heading.bytes, as_written = copy heading.bytes, seen = Set<Int>()
   for step in steps {
     match step {
-      :add(index, is_second_scan) => {
-        line = line_for(names[index], "{is_second_scan}", stope)
+      :add(index, number) => {
+        line = line_for(names[index], "{number}", stope)
         longer = with_line(report, line)
-        if seen.has((index, is_second_scan)) {
+        if seen.has(number) {
           expect longer == report
         } else {
           expect longer.size > report.size and longer.ends_with("\n{line.text}\n")
           as_written.extend("{line.text}\n")
         }
 
-        seen.add((index, is_second_scan))
+        seen.add(number)
         report = longer
       }
       :save(dialect) => report = dialect.save(as_written)
@@ -126,8 +131,9 @@ test "a scan gets a line just if none with its name and contents came before" (s
   }
 }
 
-test "one line's name and another's hash don't pass for a scan" {
-  report = with_line(with_line(heading, line_for("a", "1", stope)), line_for("b", "2", stope))
+test "a file that's named for another scan's hash doesn't pass for that scan" {
+  line = line_for("a", "2", stope)
+  report = with_line(with_line(heading, line_for(line.hash, "1", stope)), line_for("a", "3", stope))
   saved = report.replace("\n", each(LineEnd.all).characters)
-  expect with_line(saved, line_for("a", "2", stope)).size > saved.size
+  expect with_line(saved, line).ends_with("\n{line.text}\n")
 }

@@ -1,13 +1,13 @@
 """Writes a scan of a 30 x 20 x 40 m stope (24,000 m3) to standard output.
 
 It follows README.md and shares no code with the program. The scanner is tilted, and each ring
-starts at a different angle.
+starts at a different angle. An argument moves the stope that many meters up, for another scan.
 """
 import struct
 import sys
 from math import cos, radians, sin
 
-SCANNER = (512_000.0, 7_250_000.0, -800.0)
+SCANNER = (512_000.0, 7_250_000.0, -800.0 + float(sys.argv[1] if sys.argv[1:] else 0))
 LOW, HIGH = (-10.0, -8.0, -35.0), (20.0, 12.0, 5.0)  # the walls, from the scanner
 YAW, PITCH, ROLL = 40.0, 12.5, -7.0
 READINGS = 360

@@ -13,7 +13,15 @@ wait_for() {
   exit 1
 }
 
-python3 "$(dirname "$0")/make_scan.py" > scan
+# next_scan: puts a scan that's unlike any before it in the file `scan`.
+rise=0
+next_scan() {
+  rm -f scan
+  python3 "$(dirname "$0")/make_scan.py" $rise > scan
+  rise=$((rise + 1))
+}
+
+next_scan
 mkdir drop
 cp scan drop/waiting.cav
 
@@ -34,6 +42,7 @@ awk -F, -v hash="$(sha256sum < scan | cut -d' ' -f1)" '
   END { exit !is_right }' report.csv || { cat report.csv; exit 1; }
 
 # A file that's still open is left alone, even past the settle time.
+next_scan
 exec 3> drop/slow.cav
 head -c 1000 scan >&3
 head -c 1000 scan > drop/abandoned.cav
@@ -51,15 +60,15 @@ test "$(ls rejects | xargs)" = 'abandoned.cav long.cav miscounted.cav'
 
 # A pipe mustn't block the intake. A file may arrive by a rename or a link, and have any name.
 mkfifo drop/pipe
-cp scan drop/.new; mv drop/.new drop/renamed.cav
-ln scan drop/linked.cav
+next_scan; cp scan drop/.new; mv drop/.new drop/renamed.cav
+next_scan; ln scan drop/linked.cav
 odd=$(printf 'a,"b"\n\377')
-cp scan "drop/$odd"
+next_scan; cp scan "drop/$odd"
 for name in renamed.cav linked.cav "$odd"; do wait_for test -e "archive/$name"; done
 test "$(wc -l < report.csv)" = 6
 
 # A scan that a crash left on its way out is taken in under its own name.
-cp scan drop/.held; mv drop/.held drop/.cavity-intake/held.cav
+next_scan; cp scan drop/.held; mv drop/.held drop/.cavity-intake/held.cav
 wait_for test -e archive/held.cav
 grep -q '^held.cav,' report.csv
 
