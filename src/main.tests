@@ -86,6 +86,17 @@ test "a scan isn't counted again after the report is saved with CR LF line ends"
   })
 }
 
+test "the log says when a scan gets no line because it has one" with scenarios {
+  on_machine(() => {
+    for name in ["a", "b"] { write_file("drop/{name}", octahedron_file(3000)) }
+    intake = start_intake()
+    wait(1s)
+    expect volumes() == ["a 36.000"] and names_in("archive") == "a b"
+    expect intake.stderr().lines()[1..]
+      == [`"a": 36.000 m3; archived as a`, `"b": 36.000 m3; already in the report; archived as b`]
+  })
+}
+
 test "a logger may close its file between rings" with scenarios {
   on_machine(() => {
     _ = start_intake()

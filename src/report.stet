@@ -59,20 +59,27 @@ pub fn create_if_missing(path: Path) {
   })
 }
 
-// The line is on the disk when this returns. The file is replaced and not written in place, since
-// a power failure could then leave part of a line, and part of a volume looks like a whole one.
-pub fn append(path: Path, line: Line) {
+// Returns false if the scan had a line already. Either way, it's on the disk when this returns.
+// The file is replaced and not written in place, since a power failure could then leave part of a
+// line, and part of a volume looks like a whole one.
+pub fn append(path: Path, line: Line) -> Bool {
   claim never uses files except [io.update]
   claim io.update.calls.size <= 1
   claim if succeeds { io.update(path) returned _ }
 
+  var is_new = false
   io.update(path, saved => {
     // Nothing that was saved is lost, and the scan has a line, but never gets a second.
     claim result.starts_with(saved else [])
     claim times_listed(result, line) == max(times_listed(or_heading(saved else []), line), 1)
 
-    with_line(or_heading(saved else []), line)
+    earlier = or_heading(saved else [])
+    updated = with_line(earlier, line)
+    is_new = updated.size > earlier.size
+    updated
   })
+
+  is_new
 }
 
 fn or_heading(report: [u8]) -> [u8] {

@@ -30,7 +30,7 @@ test "a name can't run as a formula in a spreadsheet" {
 test "each line is added once, below the heading"
     with Fs, Disk, FileInfo, FileControl = FakeDisk.new() {
   (first, second) = (line_for("ab", "1", stope), line_for("b", "2", stope))
-  for line in [first, second, first] { append("report.csv", line) }
+  expect [first, second, first].map(line => append("report.csv", line)) == [true, true, false]
   expect io.read_text("report.csv") == "{heading}{first.text}\n{second.text}\n"
 }
 

@@ -85,8 +85,9 @@ fn Watcher.try_file(self, arrival: Arrival, unchanged_since: MonotonicTime) -> M
   }
 
   match outcome {
-    :archived(new_name, volume) => {
-      Log.line("{arrival.name}: {volume.to_fixed(3)} m3; archived as {new_name}")
+    :archived(new_name, volume, has_new_line) => {
+      remark: LogLine = if has_new_line { "" } else { "already in the report; " }
+      Log.line("{arrival.name}: {volume.to_fixed(3)} m3; {remark}archived as {new_name}")
       none
     }
     :rejected(new_name, defect) => {
