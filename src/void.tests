@@ -132,6 +132,14 @@ test "the box follows the scanner's position and tilt, and the volume doesn't" {
   expect is_near(void.bounds, Bounds { low, high: low + vec3(30.0, 40.0, 20.0) }, 0.002)
 }
 
+test "a tilted scanner that can't look straight up doesn't raise the roof" {
+  tilt = Tilt { ..level, pitch: 45_000 }
+  Scan { header, rings } = survey(degrees(35, 180), ray => range_in_stope(tilted(ray, tilt)))
+  void = measure(Scan { header: Header { ..header, tilt }, rings })
+  expect is_near(void.bounds, stope, 0.002)
+  expect void.volume <= 24_000.0
+}
+
 test "a volume is a number, and fits in its box" (sample: Sample) {
   void = measure(Sample { ..sample, position: origin }.to_scan())
   size = void.bounds.size()
