@@ -164,15 +164,32 @@ fn tilted(point: Point, tilt: Tilt) -> Point {
   vec3(x, y, z)
 }
 
-// A plain model that follows README.md, for a scanner at the origin. It uses no code of the
-// program's, and it adds up signed columns below the triangles in place of tetrahedra.
-fn modeled(scan: Scan) -> Void {
+// Where the readings hit the rock, before the tilt, with each ring starting at the x axis.
+fn hits(scan: Scan) -> List<List<Point>> {
   count = Int(scan.header.readings_per_ring)
-  var rows = scan.rings.map(ring => List.filled_by(count, step => {
+  scan.rings.map(ring => List.filled_by(count, step => {
     range = F64(ring.readings[(step + count - ring.start) % count]) / 1000.0
     (polar, azimuth) = (F64(ring.polar_angle) * pi / 1800.0, 2.0 * pi * F64(step) / F64(count))
     vec3(polar.sin() * azimuth.cos(), polar.sin() * azimuth.sin(), polar.cos()) * range
   }))
+}
+
+// This holds however the surface is joined up and closed.
+test "the box is just that of the scanner and the rock that it saw" (sample: Sample) {
+  scan = Sample { ..sample, position: origin }.to_scan()
+  var seen = Bounds.empty<F64>().expand_to_point(vec3(0.0, 0.0, 0.0))
+  for row in hits(scan) {
+    for hit in row { seen = seen.expand_to_point(tilted(hit, scan.header.tilt)) }
+  }
+
+  expect is_near(measure(scan).bounds, seen, 1e-9 * (1.0 + seen.size().length()))
+}
+
+// A plain model that follows README.md, for a scanner at the origin. It uses no code of the
+// program's, and it adds up signed columns below the triangles in place of tetrahedra.
+fn modeled(scan: Scan) -> Void {
+  count = Int(scan.header.readings_per_ring)
+  var rows = hits(scan)
 
   // A lid's middle is a row whose points are all the same.
   heights = rows.map(row => row.sum(point => point.z) / F64(count))
