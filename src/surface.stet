@@ -40,10 +40,10 @@ pub fn Surface.each_triangle(self, visit: fn(Point, Point, Point)) {
   count = Int(@header.readings_per_ring)
   azimuths = List.filled_by(count, i => direction(360.0 * F64(i) / F64(count)))
 
-  // Each end is closed by a fan around a point on the scanner's axis, level with the ring. If the
-  // rings all lie to one side of the scanner, the fan at the other end meets at the scanner itself.
-  top = in_mine(pose, vec3(0.0, 0.0, max(mean_height(@rings[0]), 0.0)))
-  bottom = in_mine(pose, vec3(0.0, 0.0, min(mean_height(@rings[@rings.size - 1]), 0.0)))
+  // Each end is closed by a fan around a point on the scanner's axis. If the rings all lie to one
+  // side of the scanner, the fan at the other end meets at the scanner itself.
+  top = in_mine(pose, vec3(0.0, 0.0, max(lid_height(@rings[0]), 0.0)))
+  bottom = in_mine(pose, vec3(0.0, 0.0, min(lid_height(@rings[@rings.size - 1]), 0.0)))
 
   var above = wall_points(@rings[0], azimuths, pose)
   for i in 0..count { visit(top, above[i], above[(i + 1) % count]) }
@@ -88,13 +88,39 @@ fn radians(millidegrees: i32) -> F64 { (F64(millidegrees) / 1000.0).to_radians()
 // Returns the cosine and the sine of a ring's polar angle.
 fn polar_direction(ring: Ring) -> Direction { direction(F64(ring.polar_angle) / 10.0) }
 
-// Returns how far a ring is above the scanner, along the scanner's axis.
-fn mean_height(ring: Ring) -> F64 {
+// Returns how far above the scanner a ring's lid meets the scanner's axis. That's level with the
+// ring on average, but no further out than a line across the ring. Where the ring meets a wall at a
+// slant, the average alone would be in the rock.
+fn lid_height(ring: Ring) -> F64 {
   proved require ring.readings.size <= u16.max_value()
   claim result.abs() <= 1e12
 
+  var furthest = 0.0
+  for i in 0..ring.readings.size {
+    invariant furthest >= 0.0
+
+    crossing = crossing_range(ring.readings, i)
+    if crossing > furthest { furthest = crossing }
+  }
+
   total = ring.readings.sum(reading => Int(reading))
-  meters(total) / F64(ring.readings.size) * polar_direction(ring).x
+  mean = meters(total) / F64(ring.readings.size)
+  min(mean, furthest) * polar_direction(ring).x
+}
+
+// Takes the line from reading i to the opposite side of the ring, and returns the range, in meters,
+// of a reading that's level with where it crosses the axis. If the count is odd, the line ends
+// between two readings.
+fn crossing_range(readings: [u32], i: Size) -> F64 {
+  count = readings.size
+  near = F64(readings[i])
+  left = F64(readings[(i + count / 2) % count])
+  right = F64(readings[(i + (count + 1) / 2) % count])
+  if near == 0.0 or left == 0.0 or right == 0.0 { return 0.0 }
+
+  // This is their harmonic mean, with the weights at which their directions balance on the axis.
+  weight = if count % 2 == 0 { 2.0 } else { 2.0 * direction(180.0 / F64(count)).x }
+  (weight + 2.0) * near * left * right / (weight * left * right + near * (left + right)) / 1000.0
 }
 
 fn wall_points(ring: Ring, azimuths: [Direction], pose: Pose<F64>) -> List<Point> {

@@ -185,6 +185,23 @@ test "the box is just that of the scanner and the rock that it saw" (sample: Sam
   expect is_near(measure(scan).bounds, seen, 1e-9 * (1.0 + seen.size().length()))
 }
 
+// The heights at which the lines across a ring meet the scanner's axis.
+fn crossings(row: [Point]) -> List<F64> {
+  count = row.size
+  slant = if count % 2 == 0 { 1.0 } else { (pi / F64(count)).cos() }
+  List.filled_by(count, i => {
+    (near, left, right) =
+      (row[i], row[(i + count / 2) % count], row[(i - count / 2).floor_mod(count)])
+    if [near, left, right].any(hit => hit.length() == 0.0) { return 0.0 }
+
+    // The line ends where it splits the angle between the two readings that are opposite.
+    share = left.length() / (left.length() + right.length())
+    far_height = left.z + (right.z - left.z) * share
+    far_out = (left.length() + (right.length() - left.length()) * share) * slant
+    near.z + (far_height - near.z) * near.length() / (near.length() + far_out)
+  })
+}
+
 // A plain model that follows README.md, for a scanner at the origin. It uses no code of the
 // program's, and it adds up signed columns below the triangles in place of tetrahedra.
 fn modeled(scan: Scan) -> Void {
@@ -192,7 +209,12 @@ fn modeled(scan: Scan) -> Void {
   var rows = hits(scan)
 
   // A lid's middle is a row whose points are all the same.
-  heights = rows.map(row => row.sum(point => point.z) / F64(count))
+  heights = rows.map(row => {
+    mean = row.sum(point => point.z) / F64(count)
+    furthest = crossings(row).max_by(height => height.abs()) else panic("a ring has readings")
+    if mean.abs() <= furthest.abs() { mean } else { furthest }
+  })
+
   rows.insert(0, List.filled(count, vec3(0.0, 0.0, max(heights[0], 0.0))))
   rows.push(List.filled(count, vec3(0.0, 0.0, min(heights[heights.size - 1], 0.0))))
 
