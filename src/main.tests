@@ -86,6 +86,22 @@ test "a scan isn't counted again after the report is saved with CR LF line ends"
   })
 }
 
+test "a scan waits while the report is in UTF-16, where its line couldn't be read" with scenarios {
+  on_machine(() => {
+    intake = start_intake()
+    saved = concat([[0xff, 0xfe], report.heading.bytes.flat_map(byte => [byte, 0])])
+    write_file("report.csv", saved)
+    write_file("drop/a", octahedron_file(3000))
+    wait(1s)
+    expect names_in("drop") == "a" and read_file_bytes("report.csv") == saved
+    expect intake.stderr().contains("save it as CSV in UTF-8")
+
+    write_file("report.csv", report.heading)
+    wait(33s)
+    expect names_in("archive") == "a" and volumes() == ["a 36.000"]
+  })
+}
+
 test "the log says when a scan gets no line because it has one" with scenarios {
   on_machine(() => {
     for name in ["a", "b"] { write_file("drop/{name}", octahedron_file(3000)) }
