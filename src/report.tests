@@ -1,6 +1,7 @@
 import system { FakeDisk }
 import vectors { vec3 }
 import extra/space { Bounds }
+import ./logger
 
 const stope = Void {
   volume: 24_000.1234,
@@ -37,6 +38,40 @@ test "each line is added once, below the heading"
 test "a last line with no newline is kept whole" {
   line = line_for("b", "", stope)
   expect with_line("file\na,1", line) == "file\na,1\n{line.text}\n".bytes
+}
+
+// Other forms that the report's file may be given, and whether a line of UTF-8 can be read there.
+table Form       | takes_a_line: Bool {
+  utf8_with_mark | true
+  windows_1252   | true
+  utf16_little   | false
+  utf16_big      | false
+  utf32          | false
+  workbook       | false
+  scan           | false
+}
+
+fn Form.sample(self) -> List<u8> {
+  match self {
+    :utf8_with_mark => concat(["\u{feff}", heading, "Süd\n"])
+    :windows_1252 => concat([heading, "S", [0xfc], "d\n"])
+    :utf16_little => concat([[0xff, 0xfe], heading.bytes.flat_map(byte => [byte, 0])])
+    :utf16_big => heading.bytes.flat_map(byte => [0, byte])
+    :utf32 => heading.bytes.flat_map(byte => [byte, 0, 0, 0])
+    :workbook => concat(["PK", [3, 4, 20, 0, 0, 0, 8, 0]])
+    :scan => logger.octahedron_file(3000)
+  }
+}
+
+test "a line is added where it can be read, and any other file is refused and left as it was"
+    with Fs, Disk, FileInfo, FileControl = FakeDisk.new() {
+  form = each(Form.all)
+  Fs.files["report.csv"] = form.sample()
+  line = line_for("a", "abc", stope)
+  is_added = append("report.csv", line) catch _ { false }
+  expect is_added == form.takes_a_line
+  expect io.read("report.csv")
+    == concat([form.sample(), if is_added { "{line.text}\n" } else { "" }])
 }
 
 // How a spreadsheet may write the report when it saves it.
