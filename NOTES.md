@@ -23,6 +23,7 @@
 - A file that's known to be open for writing waits for its close, however long that takes. Linux only tells that of the intake's own user's files, unless it runs as root. Another user's open file waits for its close or for the settle time.
 - The folder is also checked every 2 seconds, since a write from another machine to a network share sends no event.
 - A file that can't be read, reported or moved stays in the drop folder, and is tried again every 30 seconds. The others carry on.
+- A report with a zero byte in it, such as one saved in UTF-16 or as a workbook, gets no lines. Scans wait in the drop folder until it's saved as CSV again, and the intake won't start on it.
 - Only one intake can watch a drop folder, but several can share a report and an archive.
 - Each line is added by saving the whole report under its name, so that a crash can't leave part of a line. Follow it with `tail -F`, and not `tail -f`.
 - In the report, a name's control characters and invalid bytes become U+FFFD, and a name that a spreadsheet would run as a formula gets a ' in front.

@@ -167,6 +167,7 @@ fn is_refused(options: Str, exit_code: Int, message: Str) -> Bool {
 test "options that can't work are refused at the start" with scenarios {
   on_machine(() => {
     write_file("drop/a", octahedron_file(3000))
+    write_file("book", [0x50, 0x4b, 3, 4, 20, 0])
     expect is_refused("--drop drop --archive drop --rejects r --report f", 2, "--archive can't")
     expect is_refused("--drop drop --archive a --rejects drop/r --report f", 2, "--rejects can't")
     expect is_refused("--drop drop --archive a --rejects r --report drop/f", 2, "--report can't")
@@ -175,6 +176,7 @@ test "options that can't work are refused at the start" with scenarios {
     expect is_refused("--drop typo --archive a --rejects r --report f", 1, "no such file")
     expect is_refused("--drop drop --archive a --rejects r --report typo/f", 1, "no such file")
     expect is_refused("--drop drop --archive /tmp/a --rejects r --report f", 1, "folder's disk")
+    expect is_refused("--drop drop --archive a --rejects r --report book", 1, "save it as CSV")
     expect names_in("drop") == "a"
   })
 }

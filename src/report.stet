@@ -51,10 +51,24 @@ fn three_places(number: F64) -> Text {
   if text == "-0.000" { "0.000" } else { text }
 }
 
+pub data NotText {}
+
+pub NotText is Shown {
+  fn text(self) -> LogLine {
+    "a line can't be added to the report; save it as CSV in UTF-8"
+  }
+}
+
+// Text in UTF-16 has zero bytes, and so has a workbook. A line that's added to either is lost.
+fn check_is_text(report: [u8]) {
+  if report.has(0) { fail NotText {} }
+}
+
 pub fn create_if_missing(path: Path) {
   io.update(path, saved => {
-    claim result == (saved else heading.bytes)
+    claim if succeeds { result == (saved else heading.bytes) }
 
+    check_is_text(saved else [])
     copy (saved else heading.bytes)
   })
 }
@@ -70,9 +84,13 @@ pub fn append(path: Path, line: Line) -> Bool {
   var is_new = false
   io.update(path, saved => {
     // Nothing that was saved is lost, and the scan has a line, but never gets a second.
-    claim result.starts_with(saved else [])
-    claim times_listed(result, line) == max(times_listed(or_heading(saved else []), line), 1)
+    claim succeeds == not (saved else []).has(0)
+    claim if succeeds { result.starts_with(saved else []) }
+    claim if succeeds {
+      times_listed(result, line) == max(times_listed(or_heading(saved else []), line), 1)
+    }
 
+    check_is_text(saved else [])
     earlier = or_heading(saved else [])
     updated = with_line(earlier, line)
     is_new = updated.size > earlier.size
