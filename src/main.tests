@@ -181,6 +181,18 @@ test "options that can't work are refused at the start" with scenarios {
   })
 }
 
+fn link(target: Path, at: Path) {
+  main_host().run_function(() => file_details.make_symlink(target, at) catch e { panic("{e}") })
+}
+
+test "a report that's a link to a new file in the drop folder is refused" with scenarios {
+  on_machine(() => {
+    link("drop/report.csv", "report.csv")
+    intake = start_intake()
+    expect intake.wait_for_exit(1s) == 2 and intake.stderr().contains("--report can't")
+  })
+}
+
 test "the intake stops if the drop folder is removed" with scenarios {
   on_machine(() => {
     intake = start_intake()
