@@ -193,6 +193,36 @@ test "a report that's a link to a new file in the drop folder is refused" with s
   })
 }
 
+test "no link gets a layout that can't work past the start, even if its target is yet to be made"
+    with scenarios {
+  on_machine(() => {
+    links: List<(Str, Path)> = [
+      ("rejects", "archive"),
+      ("archive", "rejects"),
+      ("archive", "drop/new"),
+      ("rejects", "drop/new"),
+      ("report.csv", "drop/new"),
+    ]
+
+    (name, target) = each(links)
+    link(target, "./{name}")
+    has_target = each(false, true)
+    if has_target {
+      write_file(
+        if name == "report.csv" { "{target.display()}" } else { "{target.display()}/.keep" },
+        "",
+      )
+    }
+
+    write_file("drop/a", octahedron_file(3000))
+
+    // A folder can't be made through a link, but the archive is there by the time it's linked to.
+    is_dead_end = not has_target and name != "report.csv" and target.display() != "archive"
+    expect start_intake().wait_for_exit(1s) == if is_dead_end { 1 } else { 2 }
+    expect read_file_bytes("drop/a") == octahedron_file(3000)
+  })
+}
+
 test "the intake stops if the drop folder is removed" with scenarios {
   on_machine(() => {
     intake = start_intake()
