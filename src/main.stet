@@ -60,15 +60,15 @@ fn layout_mistake(intake: Intake) -> LogLine? {
   none
 }
 
+fn refuse(mistake: LogLine) -> u8 { cli.report(cli.invalid("cavity-intake", mistake)) }
+
 fn is_same_disk(first: Path, second: Path) -> Bool {
   io.open(first).stat().device == io.open(second).stat().device
 }
 
 fn serve(intake: Intake, settle: Duration) -> u8 {
   Folders { drop, archive, rejects } = intake.folders
-  if layout_mistake(intake) is some(mistake) {
-    return cli.report(cli.invalid("cavity-intake", mistake))
-  }
+  if layout_mistake(intake) is some(mistake) { return refuse(mistake) }
 
   // The system releases the lock however this process ends, so it's never left stale.
   _lock = io.lock("{drop}/", 0s) catch io.Error { reason: :busy, .. } {
@@ -84,6 +84,10 @@ fn serve(intake: Intake, settle: Duration) -> u8 {
   }
 
   report.create_if_missing(intake.report)
+
+  // A link that led nowhere at the first look may lead to something that has just been made.
+  if layout_mistake(intake) is some(mistake) { return refuse(mistake) }
+
   watcher.run(intake, settle)
   0
 }
