@@ -3,18 +3,6 @@ part of report
 
 proof fn line_has_hash(row: [u8], hash: [u8]) {
   claim if is_line_of(row, hash) { row.contains(hash) }
-
-  prove every separator in [",", ";", "\t"] {
-    every quote in ["", "\""] {
-      if row.contains(separator + quote + hash) { row.contains(hash) }
-    }
-  } by {
-    contains_end(row, separator + quote, hash)
-  }
-}
-
-proof fn contains_end(text: [u8], start: [u8], end: [u8]) {
-  claim if text.contains(start + end) { text.contains(end) }
 }
 
 // `closed` is the report once its last line has a newline.
