@@ -1,12 +1,7 @@
 # Notes
 
 ## Open questions
-- **What are the logger's bytes?** SPEC.md names the parts of a scan but no layout, so README.md defines one. It has no mark for a reading with no echo, so every reading counts as a distance, even 0. If the real logger has such a mark, those readings will need filling in: with one reading in 50 at 0, a sphere comes out 6% low.
-- **What does rotating a ring mean?** Here, the ring starts at another angle, and each reading still belongs to the angle at which it was taken. Moving one ring's readings to other angles twists the void, which does change its volume.
-- **Is a copy of a scan under another name the same scan?** Here it is, so it gets no line of its own. A copy can't be told from a file that was renamed while it was taken in, and that mustn't be counted twice. So a scan that was dropped under the wrong name keeps that name in the report, until someone edits or removes its line.
-- **Should a scan with a large blind spot be flagged or rejected?** Here it gets an ordinary line. The sample stope, scanned level but only to 145 degrees, comes out 34% low, which could hide overbreak. A column for the angles covered would show that.
-- **Should new lines follow a report that's been saved with semicolons, tabs or moved columns?** Here they're always written with commas, in the original order, so a spreadsheet shows them in the wrong cells, and a total would miss them.
-- **Does the logger write under a temporary name, such as a.tmp or a.part?** Here such a file is taken as soon as it's complete, so it may keep that name, and the logger's rename may fail. Those endings could be ignored, as ~ is.
+None.
 
 ## Rules that must always hold
 1. A file whose trailer has the wrong length or ring count goes to the rejects folder, and adds nothing to the report.
@@ -14,8 +9,10 @@
 3. No scan is counted twice, and no file or report line is lost or overwritten.
 4. A scan that the logger is still writing is left alone.
 5. A volume is never negative.
-6. A volume doesn't depend on the angle at which a ring starts.
-7. Encoding a decoded ring gives back the same bytes.
+6. The volume, the box and `unseen_percent` don't depend on the angle at which a ring starts. Each reading stays at the angle at which it was taken.
+7. Encoding a decoded ring gives back the same bytes, zeros and all.
+8. A reading with no echo is never taken for rock at the scanner, and never widens the box.
+9. `unseen_percent` is always a number from 0 to 100.
 
 ## Other rules
 - Other programs' subfolders, symbolic links, pipes, and names that start with a dot or end in ~ are ignored.
