@@ -39,6 +39,24 @@ pub fn octahedron_file(radius_mm: u32) -> List<u8> {
   file_of(header, rings)
 }
 
+// A ring that starts at the scanner's x axis.
+pub fn ring_at(polar_angle: ring.PolarAngle, readings: [u32]) -> Ring {
+  Ring { polar_angle, start: 0, readings }
+}
+
+// The octahedron of 3 m, with this ring in place of any that's at its polar angle.
+pub fn octahedron_with(changed: Ring) -> Scan {
+  Scan { header, rings } = octahedron(3000)
+  others = rings.filter(each => each.polar_angle != changed.polar_angle)
+  Scan { header, rings: (others + [changed]).sorted_by(each => each.polar_angle) }
+}
+
+// The file of that octahedron, with an echo in its middle ring alone.
+pub fn echoless_file() -> List<u8> {
+  Scan { header, rings } = octahedron(3000)
+  file_of(header, [ring_at(0, [0; 4]), rings[1], ring_at(1800, [0; 4])])
+}
+
 type SampleSize = u16 where 3 <= it <= 9
 
 // Generated values from which `to_scan` can make any small scan.

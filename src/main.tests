@@ -8,7 +8,7 @@ import server/scenarios {
   HostProcess, main_host, power_loss, read_file, read_file_bytes, run_command, start_command, wait,
   write_file,
 }
-import ./logger { octahedron_file }
+import ./logger { echoless_file, octahedron_file }
 
 const arguments = "--drop drop --archive archive --rejects rejects --report report.csv"
 
@@ -134,6 +134,18 @@ test "a file that never gets its trailer is rejected after the settle time" with
     expect names_in("drop") == "a"
     wait(4s)
     expect names_in("rejects") == "a" and read_file("report.csv") == report.heading
+  })
+}
+
+test "a scan with an echo in just one ring is rejected at once, and the log says why"
+    with scenarios {
+  on_machine(() => {
+    intake = start_intake()
+    write_file("drop/a", echoless_file())
+    wait(1s)
+    expect names_in("rejects") == "a" and read_file("report.csv") == report.heading
+    expect intake.stderr().lines()[1..]
+      == [`"a": fewer than 2 of its rings have an echo; rejected as a`]
   })
 }
 

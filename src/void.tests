@@ -1,6 +1,6 @@
 import math { pi }
 import vectors { vec3 }
-import ./logger { Sample, level, octahedron, origin }
+import ./logger { Sample, level, octahedron, octahedron_with, origin, ring_at }
 import ./scan { Header, Position, Tilt }
 
 // Scans a void with a reading at each degree. `range` gives the meters to the wall in a direction.
@@ -138,6 +138,56 @@ test "a tilted scanner that can't look straight up doesn't raise the roof" {
   void = measure(Scan { header: Header { ..header, tilt }, rings })
   expect is_near(void.bounds, stope, 0.002)
   expect void.volume <= 24_000.0
+}
+
+test "a reading with no echo is filled in, and isn't in the box" {
+  middle = each(ring_at(900, [0, 2000, 5000, 4001]), Ring {
+    polar_angle: 900,
+    start: 1,
+    readings: [2000, 5000, 4001, 0],
+  })
+
+  void = measure(octahedron_with(middle))
+  expect void.volume.to_fixed(3) == "48.008"
+  expect void.bounds == Bounds { low: vec3(-5.0, -4.001, -3.0), high: vec3(0.0, 2.0, 3.0) }
+}
+
+test "if the last ring has no echo, the lid moves to the one before" {
+  void = measure(octahedron_with(ring_at(1800, [0; 4])))
+  expect void.volume == 18.0
+  expect void.bounds == Bounds { low: vec3(-3.0, -3.0, 0.0), high: vec3(3.0, 3.0, 3.0) }
+}
+
+test "the neighbors of a ring with no echo are joined" {
+  void = measure(octahedron_with(ring_at(450, [0; 4])))
+  expect void.volume == 36.0
+}
+
+// Scans all of the stope, with no echo where `is_lost` says, given the polar angle and the step.
+fn survey_with_losses(is_lost: fn(Int, Int) -> Bool) -> Scan {
+  Scan { header, rings } = survey(degrees(0, 180), range_in_stope)
+  Scan {
+    header,
+    rings: rings.map(
+      ring => ring_at(ring.polar_angle, List.filled_by(360, i => if is_lost(ring.polar_angle, i) {
+        0
+      } else {
+        ring.readings[i]
+      }))
+    ),
+  }
+}
+
+test "a stope keeps its volume when every tenth reading has no echo" {
+  whole = measure(survey_with_losses((_, _) => false))
+  wet = measure(survey_with_losses((_, step) => step % 10 == 0))
+  expect whole.volume.to_fixed(3) == "23986.834" and wet.volume.to_fixed(2) == "23985.27"
+}
+
+test "rings with no echo at the end of a scan are a blind spot like any other" {
+  short = measure(survey(degrees(0, 145), range_in_stope))
+  expect short.volume.to_fixed(3) == "15852.881"
+  expect measure(survey_with_losses((polar_angle, _) => polar_angle >= 1460)) == short
 }
 
 test "a volume is a number, and fits in its box" (sample: Sample) {
