@@ -58,6 +58,11 @@ pub fn echoless_file() -> List<u8> {
 }
 
 type SampleSize = u16 where 3 <= it <= 9
+type RingIndex = Int where 0 <= it < 5
+type Step = Int where 0 <= it < 9
+
+// Where the laser gets no echo.
+type Loss = reading(RingIndex, Step) | from_step(RingIndex, Step) | whole_ring(RingIndex)
 
 // Generated values from which `to_scan` can make any small scan.
 pub data Sample {
@@ -67,19 +72,46 @@ pub data Sample {
   polar_angles: [ring.PolarAngle; 5],
   starts: [u8; 5],
   readings: [[u32; 9]; 5],
+  losses: [Loss?; 4],
 }
 
-pub fn Sample.to_scan(self) -> Scan {
+pub fn Sample.header(self) -> Header {
+  Header { readings_per_ring: @readings_per_ring, position: @position, tilt: @tilt }
+}
+
+// Any number of these may have no echo.
+pub fn Sample.rings(self) -> List<Ring> {
   var polar_angles = @polar_angles.sorted()
   polar_angles.dedup()
   if polar_angles.size == 1 { polar_angles = [450, 1350] }
-  count = @readings_per_ring
-  Scan {
-    header: Header { readings_per_ring: count, position: @position, tilt: @tilt },
-    rings: List.filled_by(polar_angles.size, i => Ring {
-      polar_angle: polar_angles[i],
-      start: u16(@starts[i]) % count,
-      readings: copy @readings[i][..count],
-    }),
+
+  var readings = @readings
+  for loss in @losses {
+    match loss else continue {
+      :reading(index, step) => readings[index][step] = 0
+      :from_step(index, step) => readings[index][step..].fill(0)
+      :whole_ring(index) => readings[index].fill(0)
+    }
   }
+
+  count = @readings_per_ring
+  List.filled_by(polar_angles.size, i => Ring {
+    polar_angle: polar_angles[i],
+    start: u16(@starts[i]) % count,
+    readings: copy readings[i][..count],
+  })
+}
+
+pub fn count_with_echo(rings: [Ring]) -> Int {
+  rings.count(each => each.readings.any(reading => reading > 0))
+}
+
+// A scan needs two rings with an echo, so one that's short of that is given them.
+pub fn Sample.to_scan(self) -> Scan {
+  var rings = @rings()
+  if count_with_echo(rings) < 2 {
+    for i in 0..2 { rings[i].readings[0] = 1000 }
+  }
+
+  Scan { header: @header(), rings }
 }

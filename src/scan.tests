@@ -1,4 +1,4 @@
-import ./logger { Sample, file_of, octahedron, octahedron_file }
+import ./logger { Sample, count_with_echo, file_of, octahedron, octahedron_file }
 
 // This has 116 bytes: the header, three rings of 20 bytes, and the trailer at 104.
 fn valid_file() -> List<u8> { octahedron_file(1000) }
@@ -12,6 +12,12 @@ fn patched(at: Size, patch: [u8]) -> List<u8> {
 test "a scan reads back as the logger wrote it" (sample: Sample) {
   scan = sample.to_scan()
   expect decode(file_of(scan.header, scan.rings)) == scan
+}
+
+test "a file is a scan just if two of its rings have an echo" (sample: Sample) {
+  rings = sample.rings()
+  read_back: List<Ring>? = decode(file_of(sample.header(), rings)).rings catch _ { none }
+  expect read_back == if count_with_echo(rings) >= 2 { rings } else { none }
 }
 
 test "a trailer with any other length is refused" (length: u32) {

@@ -92,7 +92,7 @@ fn polar_direction(ring: Ring) -> Direction { direction(F64(ring.polar_angle) / 
 // ring on average, but no further out than a line across the ring. Where the ring meets a wall at a
 // slant, the average alone would be in the rock.
 fn lid_height(ring: Ring) -> F64 {
-  proved require ring.readings.size <= u16.max_value()
+  proved require ring.readings.size <= u16.max_value(), not ring.readings.has(0)
   claim result.abs() <= 1e12
 
   var furthest = 0.0
@@ -124,6 +124,8 @@ fn crossing_range(readings: [u32], i: Size) -> F64 {
 }
 
 fn wall_points(ring: Ring, azimuths: [Direction], pose: Pose<F64>) -> List<Point> {
+  // A reading of 0 has no echo, and would put the rock at the scanner.
+  proved require not ring.readings.has(0)
   proved require is_bounded(pose)
   claim every point in result { is_within(point, 2e13) }
 

@@ -135,8 +135,9 @@ test "the box follows the scanner's position and tilt, and the volume doesn't" {
 test "a tilted scanner that can't look straight up doesn't raise the roof" {
   tilt = Tilt { ..level, pitch: 45_000 }
   Scan { header, rings } = survey(degrees(35, 180), ray => range_in_stope(tilted(ray, tilt)))
-  void = measure(Scan { header: Header { ..header, tilt }, rings })
-  expect is_near(void.bounds, stope, 0.002)
+  scan = Scan { header: Header { ..header, tilt }, rings }
+  void = measure(scan)
+  expect is_near(void.bounds, stope, 0.002) and is_near(box_of_surface(scan), stope, 0.002)
   expect void.volume <= 24_000.0
 }
 
@@ -224,15 +225,53 @@ fn hits(scan: Scan) -> List<List<Point>> {
   }))
 }
 
-// This holds however the surface is joined up and closed.
-test "the box is just that of the scanner and the rock that it saw" (sample: Sample) {
-  scan = Sample { ..sample, position: origin }.to_scan()
+// The box of a scanner at the origin and its echoes. A reading of 0 adds nothing to the scanner.
+fn box_of_echoes(scan: Scan) -> Bounds<F64> {
   var seen = Bounds.empty<F64>().expand_to_point(vec3(0.0, 0.0, 0.0))
   for row in hits(scan) {
     for hit in row { seen = seen.expand_to_point(tilted(hit, scan.header.tilt)) }
   }
 
+  seen
+}
+
+// This holds however the surface is joined up and closed.
+test "the box is just that of the scanner and the rock that it saw" (sample: Sample) {
+  scan = Sample { ..sample, position: origin }.to_scan()
+  seen = box_of_echoes(scan)
   expect is_near(measure(scan).bounds, seen, 1e-9 * (1.0 + seen.size().length()))
+}
+
+fn box_of_surface(scan: Scan) -> Bounds<F64> {
+  var box = Bounds.empty<F64>()
+  Surface.of(scan).each_triangle((a, b, c) => { box = box.union(Bounds.from_points([a, b, c])) })
+  box
+}
+
+test "no lid reaches past the scanner and the readings, once they're filled in" (sample: Sample) {
+  scan = Sample { ..sample, position: origin }.to_scan()
+  walls = box_of_echoes(repaired(scan))
+  expect is_near(box_of_surface(scan), walls, 1e-9 * (1.0 + walls.size().length()))
+}
+
+// Leaves out the rings with no echo, and fills in the others by a search from each reading.
+fn repaired(scan: Scan) -> Scan {
+  count = Int(scan.header.readings_per_ring)
+  rings = scan.rings.filter(ring => ring.readings.any(reading => reading > 0)).map(ring => {
+    readings = List.filled_by(count, i => {
+      if ring.readings[i] > 0 { return ring.readings[i] }
+      var back = 1, ahead = 1
+      while ring.readings[(i - back).floor_mod(count)] == 0 { back += 1 }
+      while ring.readings[(i + ahead) % count] == 0 { ahead += 1 }
+      from = Int(ring.readings[(i - back).floor_mod(count)])
+      to = Int(ring.readings[(i + ahead) % count])
+      u32(from + ((to - from) * back).floor_div(back + ahead))
+    })
+
+    Ring { ..ring, readings }
+  })
+
+  Scan { header: scan.header, rings }
 }
 
 // The heights at which the lines across a ring meet the scanner's axis.
@@ -242,7 +281,6 @@ fn crossings(row: [Point]) -> List<F64> {
   List.filled_by(count, i => {
     (near, left, right) =
       (row[i], row[(i + count / 2) % count], row[(i - count / 2).floor_mod(count)])
-    if [near, left, right].any(hit => hit.length() == 0.0) { return 0.0 }
 
     // The line ends where it splits the angle between the two readings that are opposite.
     share = left.length() / (left.length() + right.length())
@@ -256,7 +294,7 @@ fn crossings(row: [Point]) -> List<F64> {
 // program's, and it adds up signed columns below the triangles in place of tetrahedra.
 fn modeled(scan: Scan) -> Void {
   count = Int(scan.header.readings_per_ring)
-  var rows = hits(scan)
+  var rows = hits(repaired(scan))
 
   // A lid's middle is a row whose points are all the same.
   heights = rows.map(row => {
@@ -268,21 +306,18 @@ fn modeled(scan: Scan) -> Void {
   rows.insert(0, List.filled(count, vec3(0.0, 0.0, max(heights[0], 0.0))))
   rows.push(List.filled(count, vec3(0.0, 0.0, min(heights[heights.size - 1], 0.0))))
 
-  var volume = 0.0, bounds = Bounds.empty<F64>()
+  var volume = 0.0
   for row in 1..rows.size {
     (above, below) = (rows[row - 1], rows[row])
     for i in 0..count {
       next = (i + 1) % count
       for (a, b, c) in [(above[i], below[i], below[next]), (above[i], below[next], above[next])] {
         volume += (b - a).cross(c - a).z / 2.0 * (a.z + b.z + c.z) / 3.0
-        for corner in [a, b, c] {
-          bounds = bounds.expand_to_point(tilted(corner, scan.header.tilt))
-        }
       }
     }
   }
 
-  Void { volume, bounds }
+  Void { volume, bounds: box_of_echoes(scan) }
 }
 
 test "a void of any shape agrees with a plain model" (sample: Sample) {
