@@ -19,7 +19,7 @@ None.
 - A file leaves by way of .cavity-intake, a folder that the intake keeps inside the drop folder. A file that a crash leaves there is taken in from there, under its own name. Until it has gone, a newer file of that name can't be moved.
 - A name that's taken in the archive or the rejects folder gets a number, as in a.cav.2. The report keeps the logger's name, and its hash tells such scans apart.
 - A file with the contents of one that's already in the report is archived without a second line. The report is searched for its hash, so a spreadsheet may save it with other line ends, quotes, names or number formats, with semicolons or tabs, sorted, or with more columns.
-- A file with a bad header or a bad ring is rejected at once too, and so is one that's larger than any scan.
+- A file with a bad header or a bad ring is rejected at once too, and so is one that's larger than any scan, or has fewer than two rings with an echo.
 - A file that's known to be open for writing waits for its close, however long that takes. Linux only tells that of the intake's own user's files, unless it runs as root. Another user's open file waits for its close or for the settle time.
 - The folder is also checked every 2 seconds, since a write from another machine to a network share sends no event.
 - A file that can't be read, reported or moved stays in the drop folder, and is tried again every 30 seconds. The others carry on.

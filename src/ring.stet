@@ -6,6 +6,9 @@ must not panic
 pub const straight_down = 1800
 pub type PolarAngle = u16 where it <= straight_down
 
+// What the logger writes in place of a distance when the laser gets no echo.
+pub const no_echo = 0
+
 // The readings are distances in millimeters, at evenly spaced azimuths around a full turn. The
 // first was taken `start` of those steps from the scanner's x axis.
 pub data Ring { polar_angle: PolarAngle, start: u16, readings: List<u32> }
@@ -21,6 +24,7 @@ pub fn decode(bytes: [u8]) -> Ring? {
   claim (result is not none) == is_well_formed(bytes)
   claim if result is some(ring) { encode(ring) == bytes }
   claim if result is some(ring) { is_read_from(bytes, ring) }
+  claim if result is some(ring) { ring.has_echo() == holds_echo(bytes) }
 
   if bytes.size < head_size or bytes.size % reading_size != 0 { return none }
   polar_angle = try PolarAngle.of(bytes.load_le16(0))
@@ -35,6 +39,11 @@ pub spec fn is_well_formed(bytes: [u8]) -> Bool {
     and bytes.size % 4 == 0
     and little_endian(bytes[..2]) <= 1800
     and little_endian(bytes[2..4]) < bytes.size / 4 - 1
+}
+
+// Whether any of the readings in a ring's bytes isn't 0.
+pub spec fn holds_echo(bytes: [u8]) -> Bool {
+  any i in 0..bytes.size / 4 - 1 { little_endian(bytes[4 + 4 * i..8 + 4 * i]) != 0 }
 }
 
 // A round trip would still hold if both directions had the same mistake, and this wouldn't.
@@ -63,3 +72,5 @@ pub fn Ring.aligned(self) -> Ring {
   readings.rotate_left(readings.size - @start)
   Ring { polar_angle: @polar_angle, start: 0, readings }
 }
+
+pub fn Ring.has_echo(self) -> Bool { @readings.any(reading => reading != no_echo) }

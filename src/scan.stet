@@ -32,7 +32,7 @@ pub data Header { readings_per_ring: u16, position: Position, tilt: Tilt }
 
 // The rings go from the top down.
 pub data Scan { header: Header, rings: List<Ring> }
-  where rings.size >= min_rings,
+  where rings.count(ring => ring.has_echo()) >= min_rings,
     every ring in rings { ring.readings.size == header.readings_per_ring }
 
 data Trailer { length: u32, ring_count: u32 }
@@ -48,6 +48,7 @@ pub type Defect =
   | position_out_of_range
   | partial_ring
   | too_few_rings
+  | too_few_echoes
   | bad_ring(number: Size)
   | ring_out_of_order(number: Size)
   | too_large
@@ -64,6 +65,7 @@ pub Defect is Shown {
       :position_out_of_range => "the scanner's position is out of range"
       :partial_ring => "the last ring is incomplete"
       :too_few_rings => "it has fewer than {min_rings} rings"
+      :too_few_echoes => "fewer than {min_rings} of its rings have an echo"
       :bad_ring(number) => "ring {number} has an impossible polar angle or start"
       :ring_out_of_order(number) => "ring {number} isn't below the one before it"
       :too_large => "it's larger than any scan"
@@ -90,6 +92,7 @@ pub fn decode(bytes: [u8]) -> Scan fails Defect {
   proof division_is_unique(body.size - header_size, ring_size, rings.size, 0)
   if trailer.ring_count != rings.size { fail :wrong_ring_count(trailer.ring_count, rings.size) }
   if rings.size < min_rings { fail :too_few_rings }
+  if rings.count(each => each.has_echo()) < min_rings { fail :too_few_echoes }
   Scan { header, rings }
 }
 
@@ -140,6 +143,11 @@ fn decode_rings(bytes: [u8], readings_per_ring: u16) -> List<Ring> fails Defect 
 
   claim succeeds == are_rings(bytes, ring.encoded_size(readings_per_ring), -1)
   claim if succeeds { are_rings_of(bytes, result) }
+  claim if succeeds {
+    result.count(each => each.has_echo())
+      == rings_with_echo(bytes, ring.encoded_size(readings_per_ring))
+  }
+
   claim never fails :no_trailer
 
   ring_size = ring.encoded_size(readings_per_ring)
@@ -149,6 +157,8 @@ fn decode_rings(bytes: [u8], readings_per_ring: u16) -> List<Ring> fails Defect 
     invariant rest.size <= bytes.size and rest == bytes[bytes.size - rest.size..]
     invariant are_rings_of(bytes[..bytes.size - rest.size], rings)
     invariant are_rings(bytes, ring_size, -1) == are_rings(rest, ring_size, last_angle(rings))
+    invariant rings_with_echo(bytes, ring_size)
+      == rings.count(each => each.has_echo()) + rings_with_echo(rest, ring_size)
 
     if rest.size < ring_size { fail :partial_ring }
     number = rings.size + 1

@@ -1,4 +1,4 @@
-import ./logger { Sample, count_with_echo, file_of, octahedron, octahedron_file }
+import ./logger { Sample, count_with_echo, file_of, octahedron, octahedron_file, ring_at }
 
 // This has 116 bytes: the header, three rings of 20 bytes, and the trailer at 104.
 fn valid_file() -> List<u8> { octahedron_file(1000) }
@@ -58,6 +58,14 @@ test "damaged rings are refused" {
 
   Scan { header, rings } = octahedron(1000)
   expect decode(file_of(header, rings[..each(0, 1)])) fails :too_few_rings
+}
+
+test "a scan with an echo in fewer than two rings is refused" {
+  expect decode(logger.echoless_file()) fails :too_few_echoes
+  expect decode(file_of(octahedron(1).header, [
+    ring_at(0, [0; 4]),
+    ring_at(900, [0; 4]),
+  ])) fails :too_few_echoes
 }
 
 expect max_file_size == 472_121_400

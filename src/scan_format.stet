@@ -27,6 +27,7 @@ pub spec fn is_well_formed(bytes: [u8]) -> Bool {
     and are_rings(rings, ring_size, -1)
     and ring_count == rings.size / ring_size
     and ring_count >= 2
+    and rings_with_echo(rings, ring_size) >= 2
 }
 
 spec fn is_header(bytes: [u8]) -> Bool {
@@ -47,6 +48,14 @@ spec fn are_rings(bytes: [u8], ring_size: Int, angle_above: Int) -> Bool {
   ring.is_well_formed(bytes[..ring_size])
     and angle > angle_above
     and are_rings(bytes[ring_size..], ring_size, angle)
+}
+
+spec fn rings_with_echo(bytes: [u8], ring_size: Int) -> Int {
+  decreases bytes.size
+
+  if ring_size < 4 or bytes.size < ring_size { return 0 }
+  below = rings_with_echo(bytes[ring_size..], ring_size)
+  if ring.holds_echo(bytes[..ring_size]) { below + 1 } else { below }
 }
 
 spec fn last_angle(rings: [Ring]) -> Int {

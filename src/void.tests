@@ -89,7 +89,7 @@ test "an hourglass, worked by hand" {
 
   // Each half is a frustum, 2 m high, between squares of 24 m2 and 2 m2.
   half = 2.0 / 3.0 * (24.0 + 2.0 + F64(24 * 2).sqrt())
-  expect (measure(Scan { header: octahedron(0).header, rings }).volume - 2.0 * half).abs() < 1e-9
+  expect (measure(Scan { header: octahedron(1).header, rings }).volume - 2.0 * half).abs() < 1e-9
 }
 
 test "pockets in the walls and the roof add their own volume, to within 1%" {
@@ -329,7 +329,7 @@ test "a void of any shape agrees with a plain model" (sample: Sample) {
 }
 
 test "the shortest and the longest readings" {
-  expect measure(octahedron(0)).volume == 0.0
+  expect (measure(octahedron(1)).volume / 1.3333333e-9 - 1.0).abs() < 1e-6
   expect (measure(octahedron(u32.max_value())).volume / 1.0563755e20 - 1.0).abs() < 1e-6
 }
 
