@@ -2,6 +2,8 @@
 
 must not panic
 
+part ring_gaps
+
 // The angle from the scanner's upward axis, in tenths of a degree.
 pub const straight_down = 1800
 pub type PolarAngle = u16 where it <= straight_down
@@ -74,3 +76,66 @@ pub fn Ring.aligned(self) -> Ring {
 }
 
 pub fn Ring.has_echo(self) -> Bool { @readings.any(reading => reading != no_echo) }
+
+// A reading that isn't `no_echo`. Its position may be up to a turn before or after the ring's own.
+data Echo { at: Int, range: u32 }
+
+// Returns the ring with a range for each reading that has no echo, from the nearest echo on each
+// side.
+pub fn Ring.filled(self) -> Ring {
+  proved require @has_echo(), @readings.size <= u16.max_value()
+  claim result.polar_angle == @polar_angle and result.start == @start
+  claim result.readings.size == @readings.size and not result.readings.has(0)
+  claim every at, range in result.readings { is_range_at(@readings, at, range) }
+
+  var before = last_echo(@readings), after = next_echo(@readings, 0)
+  var readings = List<u32>()
+  for at, reading in @readings {
+    invariant readings.size == at and not readings.has(0)
+    invariant every i, done in readings { is_range_at(@readings, i, done) }
+    invariant is_gap(@readings, before.at, after.at) and before.at < at <= after.at
+    invariant -@readings.size <= before.at and after.at < 2 * @readings.size
+    invariant before.range == around(@readings, before.at)
+    invariant after.range == around(@readings, after.at)
+
+    if at == after.at {
+      (before, after) = (after, next_echo(@readings, at + 1))
+      readings.push(reading)
+    } else {
+      range = interpolate(before, after, at)
+      proof gap_gives_range(@readings, before.at, after.at, at, range)
+      readings.push(range)
+    }
+  }
+
+  Ring { ..self, readings }
+}
+
+// Returns the ring's last echo, as it was a turn earlier.
+fn last_echo(readings: [u32]) -> Echo {
+  proved require readings.any(reading => reading != no_echo)
+
+  at = readings.find_last_where(reading => reading != no_echo) else panic("there's an echo")
+  Echo { at: at - readings.size, range: readings[at] }
+}
+
+// Returns the first echo from this position on, going past the ring's end if need be.
+fn next_echo(readings: [u32], from: Size) -> Echo {
+  proved require readings.any(reading => reading != no_echo), from <= readings.size
+
+  if readings[from..].find_where(reading => reading != no_echo) is some(steps) {
+    return Echo { at: from + steps, range: readings[from + steps] }
+  }
+
+  at = readings.find_where(reading => reading != no_echo) else panic("there's an echo")
+  Echo { at: at + readings.size, range: readings[at] }
+}
+
+fn interpolate(before: Echo, after: Echo, at: Int) -> u32 {
+  proved require -65_535 <= before.at < at < after.at <= 2 * 65_535
+  claim min(before.range, after.range) <= result <= max(before.range, after.range)
+  claim result == in_proportion(before.range, after.range, at - before.at, after.at - before.at)
+
+  weighted = Int(before.range) * (after.at - at) + Int(after.range) * (at - before.at)
+  u32(weighted / (after.at - before.at))
+}

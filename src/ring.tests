@@ -20,3 +20,22 @@ test "aligning a ring puts the reading at the x axis first" {
   expect Ring { polar_angle: 5, start: 1, readings: [10, 20, 30] }.aligned()
     == Ring { polar_angle: 5, start: 0, readings: [30, 10, 20] }
 }
+
+fn filled(readings: [u32]) -> List<u32> {
+  Ring { polar_angle: 900, start: 0, readings }.filled().readings
+}
+
+test "a gap is filled in proportion to the angle, and rounded down whichever way it slopes" {
+  expect filled([10, 0, 0, 20, 0, 0]) == [10, 13, 16, 20, 16, 13]
+}
+
+test "a gap may go past the ring's end" {
+  expect filled([0, 0, 500, 7, 100, 0]) == [300, 400, 500, 7, 100, 200]
+}
+
+test "in a ring with one echo, every reading takes that range" {
+  range = each(1, u32.max_value())
+  var readings = List.filled(each(3, 65_535), u32(0))
+  readings[each(0..3)] = range
+  expect filled(readings).all(reading => reading == range)
+}

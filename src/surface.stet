@@ -1,8 +1,10 @@
 // Turns a scan's rings into a closed surface of triangles, in mine coordinates.
 import vectors { Vec2, Vec3, vec3 }
-import extra/space { Pose, Quat }
-import ./ring { Ring }
+import extra/space { Bounds, Pose, Quat }
+import ./ring { Ring, no_echo }
 import ./scan { Header, Scan, Tilt }
+
+part surface_box
 
 // x is east, y is north and z is up, in meters.
 pub type Point = Vec3<F64>
@@ -33,24 +35,53 @@ pub fn Surface.scanner(self) -> Point {
   vec3(meters(position.east), meters(position.north), meters(position.elevation))
 }
 
+// Returns the box of the scanner and its echoes. A reading that's filled in is only a guess.
+pub fn Surface.bounds(self) -> Bounds<F64> {
+  // It's the smallest box that holds them.
+  claim holds_echoes(result, @rings, @azimuths(), @pose())
+  claim is_within_any_box(result, @rings, @azimuths(), @pose())
+
+  (pose, azimuths) = (@pose(), @azimuths())
+  var bounds = Bounds.empty<F64>().expand_to_point(pose.at)
+  for done, ring in @rings {
+    invariant holds_echoes(bounds, @rings[..done], azimuths, pose)
+    invariant is_within_any_box(bounds, @rings, azimuths, pose)
+
+    polar = polar_direction(ring)
+    for i, reading in ring.readings {
+      invariant holds_echoes(bounds, @rings[..done], azimuths, pose)
+      invariant every step in 0..i { holds_echo(bounds, ring, step, azimuths, pose) }
+      invariant is_within_any_box(bounds, @rings, azimuths, pose)
+
+      if reading == no_echo { continue }
+      bounds = bounds.expand_to_point(wall_point(pose, polar, azimuths[i], reading))
+    }
+  }
+
+  bounds
+}
+
 // Visits each triangle. Its corners go counterclockwise as seen from the rock. Every corner lies on
 // a ray from the scanner, and the rays keep their order, so no triangle hides another from there.
+// A ring with no echo is left out.
 pub fn Surface.each_triangle(self, visit: fn(Point, Point, Point)) {
-  pose = Pose { turn: rotation(@header.tilt), at: @scanner() }
-  count = Int(@header.readings_per_ring)
-  azimuths = List.filled_by(count, i => direction(360.0 * F64(i) / F64(count)))
+  (pose, azimuths) = (@pose(), @azimuths())
+  count = azimuths.size
+  first = @rings.find_where(ring => ring.has_echo()) else panic("a scan has echoes")
+  last = @rings.find_last_where(ring => ring.has_echo()) else panic("a scan has echoes")
 
   // Each end is closed by a fan around a point on the scanner's axis. If the rings all lie to one
   // side of the scanner, the fan at the other end meets at the scanner itself.
-  top = in_mine(pose, vec3(0.0, 0.0, max(lid_height(@rings[0]), 0.0)))
-  bottom = in_mine(pose, vec3(0.0, 0.0, min(lid_height(@rings[@rings.size - 1]), 0.0)))
+  top = in_mine(pose, vec3(0.0, 0.0, max(lid_height(@rings[first].filled()), 0.0)))
+  bottom = in_mine(pose, vec3(0.0, 0.0, min(lid_height(@rings[last].filled()), 0.0)))
 
-  var above = wall_points(@rings[0], azimuths, pose)
+  var above = wall_points(@rings[first].filled(), azimuths, pose)
   for i in 0..count { visit(top, above[i], above[(i + 1) % count]) }
-  for ring in @rings[1..] {
+  for ring in @rings[first + 1..] {
     invariant every point in above { is_within(point, 2e13) }
 
-    below = wall_points(ring, azimuths, pose)
+    if not ring.has_echo() { continue }
+    below = wall_points(ring.filled(), azimuths, pose)
     for i in 0..count {
       next = (i + 1) % count
       visit(above[i], below[i], below[next])
@@ -61,6 +92,17 @@ pub fn Surface.each_triangle(self, visit: fn(Point, Point, Point)) {
   }
 
   for i in 0..count { visit(bottom, above[(i + 1) % count], above[i]) }
+}
+
+fn Surface.pose(self) -> Pose<F64> {
+  claim is_bounded(result)
+
+  Pose { turn: rotation(@header.tilt), at: @scanner() }
+}
+
+fn Surface.azimuths(self) -> List<Direction> {
+  count = Int(@header.readings_per_ring)
+  List.filled_by(count, i => direction(360.0 * F64(i) / F64(count)))
 }
 
 // Takes a point from the scanner's coordinates to the mine's.
@@ -116,7 +158,6 @@ fn crossing_range(readings: [u32], i: Size) -> F64 {
   near = F64(readings[i])
   left = F64(readings[(i + count / 2) % count])
   right = F64(readings[(i + (count + 1) / 2) % count])
-  if near == 0.0 or left == 0.0 or right == 0.0 { return 0.0 }
 
   // This is their harmonic mean, with the weights at which their directions balance on the axis.
   weight = if count % 2 == 0 { 2.0 } else { 2.0 * direction(180.0 / F64(count)).x }
@@ -124,13 +165,19 @@ fn crossing_range(readings: [u32], i: Size) -> F64 {
 }
 
 fn wall_points(ring: Ring, azimuths: [Direction], pose: Pose<F64>) -> List<Point> {
-  // A reading of 0 has no echo, and would put the rock at the scanner.
-  proved require not ring.readings.has(0)
-  proved require is_bounded(pose)
+  proved require is_bounded(pose), not ring.readings.has(0)
   claim every point in result { is_within(point, 2e13) }
 
-  Vec2 { x: up, y: outward } = polar_direction(ring)
-  List.filled_by(azimuths.size, i => {
-    in_mine(pose, Vec3.of(azimuths[i] * outward, up) * meters(ring.readings[i]))
-  })
+  polar = polar_direction(ring)
+  List.filled_by(azimuths.size, i => wall_point(pose, polar, azimuths[i], ring.readings[i]))
+}
+
+fn wall_point(pose: Pose<F64>, polar: Direction, azimuth: Direction, range: u32) -> Point {
+  // A reading of 0 has no echo, and would put the rock at the scanner.
+  proved require range != 0
+  proved require is_bounded(pose)
+  claim is_within(result, 2e13)
+
+  Vec2 { x: up, y: outward } = polar
+  in_mine(pose, Vec3.of(azimuth * outward, up) * meters(range))
 }

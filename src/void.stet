@@ -19,15 +19,14 @@ fn enclosed_by(surface: Surface) -> Void {
   claim result.volume >= 0.0 and result.volume.is_finite()
 
   scanner = surface.scanner()
-  var volume = 0.0, bounds = Bounds.empty<F64>()
+  var volume = 0.0
   surface.each_triangle((a, b, c) => {
     invariant 0.0 <= volume <= 1e59
 
     volume = add_volume(volume, tetrahedron_volume(scanner, a, b, c))
-    bounds = bounds.expand_to_point(a).expand_to_point(b).expand_to_point(c)
   })
 
-  Void { volume, bounds }
+  Void { volume, bounds: surface.bounds() }
 }
 
 // The total can't pass its bound however many parts there are, since there a sum rounds back down.
@@ -39,7 +38,7 @@ fn add_volume(total: F64, part: F64) -> F64 {
 }
 
 fn tetrahedron_volume(apex: Point, a: Point, b: Point, c: Point) -> F64 {
-  proved require [apex, a, b, c].all(corner => is_within(corner, 2e13))
+  proved require is_within(apex, 2e13), is_within(a, 2e13), is_within(b, 2e13), is_within(c, 2e13)
   claim 0.0 <= result <= 1e41
 
   (a - apex).dot((b - apex).cross(c - apex)).abs() / 6.0

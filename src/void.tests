@@ -185,15 +185,22 @@ test "a stope keeps its volume when every tenth reading has no echo" {
   expect whole.volume.to_fixed(3) == "23986.834" and wet.volume.to_fixed(2) == "23985.27"
 }
 
+test "across a wide gap, a flat wall bulges into the rock, but the box doesn't" {
+  scan = survey_with_losses((polar_angle, step) => polar_angle == 900 and 150 < step < 210)
+  expect box_of_surface(scan).low.x.to_fixed(1) == "-11.5"
+  expect is_near(measure(scan).bounds, stope, 0.002)
+}
+
 test "rings with no echo at the end of a scan are a blind spot like any other" {
   short = measure(survey(degrees(0, 145), range_in_stope))
   expect short.volume.to_fixed(3) == "15852.881"
   expect measure(survey_with_losses((polar_angle, _) => polar_angle >= 1460)) == short
 }
 
-test "a volume is a number, and fits in its box" (sample: Sample) {
-  void = measure(Sample { ..sample, position: origin }.to_scan())
-  size = void.bounds.size()
+test "a volume is a number, and fits in the box of its filled-in readings" (sample: Sample) {
+  scan = Sample { ..sample, position: origin }.to_scan()
+  void = measure(scan)
+  size = measure(repaired(scan)).bounds.size()
   rounding = 1e-12 * size.length().powi(3)
   expect 0.0 <= void.volume <= size.x * size.y * size.z + rounding
 

@@ -1,17 +1,24 @@
 #!/bin/sh
-# Runs the largest scan that the format allows through $PROGRAM, and a file that's far larger.
+# Runs the largest scan that the format allows through $PROGRAM, whole and with next to no echoes,
+# and a file that's far larger.
 set -eu
 
-mkdir drop
-python3 - > drop/largest.cav <<'END'
+# sphere ECHOES: writes a scan in which only the first ECHOES readings of each ring have an echo.
+sphere() {
+  python3 - "$1" <<'END'
 import struct, sys
 out = sys.stdout.buffer
 out.write(struct.pack("<4sHH3q3i", b"CAVS", 1, 65535, 0, 0, 0, 0, 0, 0))
-sphere = struct.pack("<I", 10_000) * 65535
+readings = (struct.pack("<I", 10_000) * int(sys.argv[1])).ljust(4 * 65535, b"\0")
 for polar in range(1801):
-    out.write(struct.pack("<HH", polar, polar) + sphere)
+    out.write(struct.pack("<HH", polar, polar) + readings)
 out.write(struct.pack("<4sII", b"CEND", 472_121_400, 1801))
 END
+}
+
+mkdir drop
+sphere 65535 > drop/largest.cav
+sphere 1 > drop/lossy.cav
 truncate -s 100G drop/sparse.cav
 
 "$PROGRAM" --drop drop --archive archive --rejects rejects --report report.csv &
@@ -26,3 +33,7 @@ done
 test -e rejects/sparse.cav
 test -e archive/largest.cav
 grep -q '^largest.cav,4188.787,-10.000,-10.000,-10.000,10.000,10.000,10.000,' report.csv
+
+# Its echoes are all to the east and a little north, so the box doesn't go west or south.
+test -e archive/lossy.cav
+grep -q '^lossy.cav,4188.787,0.000,0.000,-10.000,9.963,0.998,10.000,' report.csv
