@@ -1,5 +1,8 @@
+import codec
+import sha256
 import system { FakeDisk }
-import ./logger { octahedron_file }
+import ./logger { file_of, octahedron, octahedron_file }
+import ./scan { Scan }
 
 const intake = Intake {
   folders: Folders { drop: "drop", archive: "archive", rejects: "rejects" },
@@ -77,4 +80,18 @@ test "two scans with one name are both reported and kept" {
   expect take_file("a", octahedron_file(3000)) == :archived("a", 36.0, true)
   expect take_file("a", octahedron_file(6000)) == :archived("a.2", 288.0, true)
   expect volumes() == ["a 36.000", "a 288.000"]
+}
+
+fn hash_of(contents: [u8]) -> Text { codec.hex(sha256.sha256(contents)) }
+
+test "a scan with a blind spot can be told from a whole one" {
+  Scan { header, rings } = octahedron(3000)
+  (whole, half) = (file_of(header, rings), file_of(header, rings[..2]))
+  _ = take_file("a.cav", whole)
+  _ = take_file("b.cav", half)
+
+  [heading, first, second] = io.read_text("report.csv").lines() else panic("there are two scans")
+  expect heading.ends_with(",sha256,unseen_percent")
+  expect first == "a.cav,36.000,-3.000,-3.000,-3.000,3.000,3.000,3.000,{hash_of(whole)},0.0"
+  expect second == "b.cav,18.000,-3.000,-3.000,0.000,3.000,3.000,3.000,{hash_of(half)},36.6"
 }
