@@ -1,6 +1,7 @@
 import math { pi }
 import vectors { vec3 }
 import ./logger { Sample, level, octahedron, octahedron_with, origin, ring_at }
+import ./report
 import ./scan { Header, Position, Tilt }
 
 // Scans a void with a reading at each degree. `range` gives the meters to the wall in a direction.
@@ -298,10 +299,12 @@ fn crossings(row: [Point]) -> List<F64> {
 }
 
 // A plain model that follows README.md, for a scanner at the origin. It uses no code of the
-// program's, and it adds up signed columns below the triangles in place of tetrahedra.
-fn modeled(scan: Scan) -> Void {
+// program's. Returns each triangle, with the share of it that wasn't measured.
+fn modeled_triangles(scan: Scan) -> List<(Point, Point, Point, F64)> {
   count = Int(scan.header.readings_per_ring)
   var rows = hits(repaired(scan))
+  kept = scan.rings.filter(ring => ring.readings.any(reading => reading > 0))
+  echoes = hits(Scan { header: scan.header, rings: kept })
 
   // A lid's middle is a row whose points are all the same.
   heights = rows.map(row => {
@@ -313,26 +316,56 @@ fn modeled(scan: Scan) -> Void {
   rows.insert(0, List.filled(count, vec3(0.0, 0.0, max(heights[0], 0.0))))
   rows.push(List.filled(count, vec3(0.0, 0.0, min(heights[heights.size - 1], 0.0))))
 
-  var volume = 0.0
+  var triangles = List<(Point, Point, Point, F64)>()
   for row in 1..rows.size {
-    (above, below) = (rows[row - 1], rows[row])
+    is_guess = row == 1 or row == rows.size - 1 or scan.rings.any(ring => {
+      kept[row - 2].polar_angle < ring.polar_angle < kept[row - 1].polar_angle
+    })
+
     for i in 0..count {
       next = (i + 1) % count
-      for (a, b, c) in [(above[i], below[i], below[next]), (above[i], below[next], above[next])] {
-        volume += (b - a).cross(c - a).z / 2.0 * (a.z + b.z + c.z) / 3.0
+      for second in [((row, i), (row, next)), ((row, next), (row - 1, next))] {
+        corners = [(row - 1, i), second.0, second.1]
+        filled = corners.count(((r, step)) => is_guess or echoes[r - 1][step].length() == 0.0)
+        points = corners.map(((r, step)) => rows[r][step])
+        triangles.push((points[0], points[1], points[2], F64(filled) / 3.0))
       }
     }
   }
 
-  Void { volume, bounds: box_of_echoes(scan) }
+  triangles
+}
+
+// This adds up signed columns below the triangles, in place of tetrahedra.
+fn modeled_volume(scan: Scan) -> F64 {
+  modeled_triangles(scan)
+    .sum(((a, b, c, _)) => { (b - a).cross(c - a).z / 2.0 * (a.z + b.z + c.z) / 3.0 })
+}
+
+fn modeled_unseen_percent(scan: Scan) -> F64 {
+  var total = 0.0, unseen = 0.0
+  for (a, b, c, share) in modeled_triangles(scan) {
+    area = (c - b).cross(a - b).length() / 2.0
+    total += area
+    unseen += area * share
+  }
+
+  if total < 1.0 { 100.0 } else { 100.0 * unseen / total }
+}
+
+test "the line of any scan ends in the share of its surface that wasn't measured" (sample: Sample) {
+  scan = Sample { ..sample, position: origin }.to_scan()
+  cell = report.line_for("a", "", measure(scan)).text.split(',').get(9)
+  percent = (cell else "").to_float() else panic("the tenth cell is a number")
+  expect 0.0 <= percent <= 100.0 and (percent - modeled_unseen_percent(scan)).abs() < 0.0501
 }
 
 test "a void of any shape agrees with a plain model" (sample: Sample) {
   scan = Sample { ..sample, position: origin }.to_scan()
-  (void, expected) = (measure(scan), modeled(scan))
-  reach = max(expected.bounds.low.length(), expected.bounds.high.length())
-  expect (void.volume - expected.volume).abs() <= 1e-12 * reach.powi(3)
-  expect is_near(void.bounds, expected.bounds, 1e-9 * (1.0 + reach))
+  (void, box) = (measure(scan), box_of_echoes(scan))
+  reach = max(box.low.length(), box.high.length())
+  expect (void.volume - modeled_volume(scan)).abs() <= 1e-12 * reach.powi(3)
+  expect is_near(void.bounds, box, 1e-9 * (1.0 + reach))
 }
 
 test "the shortest and the longest readings" {
