@@ -9,6 +9,7 @@ const stope = Void {
     low: vec3(-0.0001, 7_000_000.5, -812.25),
     high: vec3(30.0, 7_000_020.0, -772.0),
   },
+  unseen_percent: 20.66,
 }
 
 test "a line has the name, the volume, the box and the hash" {

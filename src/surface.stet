@@ -19,6 +19,10 @@ pub spec fn is_within(point: Point, limit: F64) -> Bool {
 type Direction = Vec2<F64> where it.x.abs() <= 1.001 and it.y.abs() <= 1.001
 type Rotation = Quat<F64> where it.parts.all(part => part.abs() <= 1.001)
 
+// How much of a triangle wasn't measured.
+pub type Thirds = Int where 0 <= it <= 3
+const all_unseen = 3
+
 // The triangles are made as they're visited, since they'd take many times the scan's memory. Every
 // ring here starts at the scanner's x axis, so nothing that follows can depend on where it began.
 pub type Surface { header: Header, rings: List<Ring> }
@@ -64,7 +68,7 @@ pub fn Surface.bounds(self) -> Bounds<F64> {
 // Visits each triangle. Its corners go counterclockwise as seen from the rock. Every corner lies on
 // a ray from the scanner, and the rays keep their order, so no triangle hides another from there.
 // A ring with no echo is left out.
-pub fn Surface.each_triangle(self, visit: fn(Point, Point, Point)) {
+pub fn Surface.each_triangle(self, visit: fn(Point, Point, Point, Thirds)) {
   (pose, azimuths) = (@pose(), @azimuths())
   count = azimuths.size
   first = @rings.find_where(ring => ring.has_echo()) else panic("a scan has echoes")
@@ -75,23 +79,30 @@ pub fn Surface.each_triangle(self, visit: fn(Point, Point, Point)) {
   top = in_mine(pose, vec3(0.0, 0.0, max(lid_height(@rings[first].filled()), 0.0)))
   bottom = in_mine(pose, vec3(0.0, 0.0, min(lid_height(@rings[last].filled()), 0.0)))
 
-  var above = wall_points(@rings[first].filled(), azimuths, pose)
-  for i in 0..count { visit(top, above[i], above[(i + 1) % count]) }
-  for ring in @rings[first + 1..] {
+  var upper = first, above = wall_points(@rings[first].filled(), azimuths, pose)
+  for i in 0..count { visit(top, above[i], above[(i + 1) % count], all_unseen) }
+  for lower in first + 1..@rings.size {
     invariant every point in above { is_within(point, 2e13) }
 
-    if not ring.has_echo() { continue }
-    below = wall_points(ring.filled(), azimuths, pose)
+    if not @rings[lower].has_echo() { continue }
+    below = wall_points(@rings[lower].filled(), azimuths, pose)
+    (high, low) = (@rings[upper].readings[..], @rings[lower].readings[..])
+    spans_gap = lower > upper + 1
     for i in 0..count {
       next = (i + 1) % count
-      visit(above[i], below[i], below[next])
-      visit(above[i], below[next], above[next])
+      visit(above[i], below[i], below[next], unseen(spans_gap, [high[i], low[i], low[next]]))
+      visit(above[i], below[next], above[next], unseen(spans_gap, [high[i], low[next], high[next]]))
     }
 
-    above = below
+    (upper, above) = (lower, below)
   }
 
-  for i in 0..count { visit(bottom, above[(i + 1) % count], above[i]) }
+  for i in 0..count { visit(bottom, above[(i + 1) % count], above[i], all_unseen) }
+}
+
+// `spans_gap` is whether the triangle crosses a ring that was left out.
+fn unseen(spans_gap: Bool, corners: [u32; 3]) -> Thirds {
+  if spans_gap { all_unseen } else { corners.count(reading => reading == no_echo) }
 }
 
 fn Surface.pose(self) -> Pose<F64> {

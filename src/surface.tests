@@ -3,7 +3,7 @@ import ./scan { Position }
 
 fn has_corner(scan: Scan, expected: Point) -> Bool {
   var is_found = false
-  Surface.of(scan).each_triangle((a, b, c) => {
+  Surface.of(scan).each_triangle((a, b, c, _) => {
     if [a, b, c].any(corner => (corner - expected).length() < 1e-6) { is_found = true }
   })
 
@@ -40,7 +40,7 @@ fn key(point: Point) -> (u64, u64, u64) { (point.x.bits(), point.y.bits(), point
 
 test "the surface is closed: each edge is crossed as often one way as the other" (sample: Sample) {
   var crossings = Map<((u64, u64, u64), (u64, u64, u64)), Int>()
-  Surface.of(sample.to_scan()).each_triangle((a, b, c) => {
+  Surface.of(sample.to_scan()).each_triangle((a, b, c, _) => {
     for (from, to) in [(a, b), (b, c), (c, a)] { crossings.increment((key(from), key(to))) }
   })
 
@@ -50,7 +50,7 @@ test "the surface is closed: each edge is crossed as often one way as the other"
 
 test "no triangle has its back to the scanner" (sample: Sample) {
   surface = Surface.of(Sample { ..sample, position: logger.origin }.to_scan())
-  surface.each_triangle((a, b, c) => {
+  surface.each_triangle((a, b, c, _) => {
     expect a.dot(b.cross(c)) >= -1e-12 * a.length() * b.length() * c.length()
   })
 }

@@ -4,11 +4,16 @@ import ./ring { Ring }
 import ./scan { Scan }
 import ./surface { Point, Surface, is_within }
 
-// The volume is in cubic meters, and the box is in mine coordinates.
-pub data Void { volume: F64, bounds: Bounds<F64> }
+// The volume is in cubic meters, and the box is in mine coordinates. `unseen_percent` is the share
+// of the surface's area that wasn't measured.
+pub data Void { volume: F64, bounds: Bounds<F64>, unseen_percent: F64 }
+
+// In square meters. A surface with less area than this counts as wholly unseen.
+const min_area = 1.0
 
 pub fn measure(scan: Scan) -> Void {
   claim result.volume >= 0.0 and result.volume.is_finite()
+  claim 0.0 <= result.unseen_percent <= 100.0
 
   enclosed_by(Surface.of(scan))
 }
@@ -17,24 +22,47 @@ pub fn measure(scan: Scan) -> Void {
 // and don't overlap.
 fn enclosed_by(surface: Surface) -> Void {
   claim result.volume >= 0.0 and result.volume.is_finite()
+  claim 0.0 <= result.unseen_percent <= 100.0
 
-  scanner = surface.scanner()
-  var volume = 0.0
-  surface.each_triangle((a, b, c) => {
-    invariant 0.0 <= volume <= 1e59
+  var volume = 0.0, seen = 0.0, unseen = 0.0
+  surface.each_triangle((a, b, c, unseen_thirds) => {
+    invariant 0.0 <= volume <= 1e59 and 0.0 <= seen <= 1e59 and 0.0 <= unseen <= 1e59
 
-    volume = add_volume(volume, tetrahedron_volume(scanner, a, b, c))
+    volume = add_part(volume, tetrahedron_volume(surface.scanner(), a, b, c))
+    third = triangle_area(a, b, c) / 3.0
+    seen = add_part(seen, third * F64(3 - unseen_thirds))
+    unseen = add_part(unseen, third * F64(unseen_thirds))
   })
 
-  Void { volume, bounds: surface.bounds() }
+  Void { volume, bounds: surface.bounds(), unseen_percent: percent_unseen(seen, unseen) }
 }
 
 // The total can't pass its bound however many parts there are, since there a sum rounds back down.
-fn add_volume(total: F64, part: F64) -> F64 {
+fn add_part(total: F64, part: F64) -> F64 {
   proved require 0.0 <= total <= 1e59, 0.0 <= part <= 1e41
   claim 0.0 <= result <= 1e59
 
   total + part
+}
+
+fn percent_unseen(seen: F64, unseen: F64) -> F64 {
+  proved require 0.0 <= seen <= 1e59, 0.0 <= unseen <= 1e59
+  claim 0.0 <= result <= 100.0
+
+  area = seen + unseen
+  if area < min_area { return 100.0 }
+  prove unseen <= area
+  share = unseen / area
+  prove 0.0 <= share
+  prove share <= 1.0
+  share * 100.0
+}
+
+fn triangle_area(a: Point, b: Point, c: Point) -> F64 {
+  proved require is_within(a, 2e13), is_within(b, 2e13), is_within(c, 2e13)
+  claim 0.0 <= result <= 1e29
+
+  (b - a).cross(c - a).length() / 2.0
 }
 
 fn tetrahedron_volume(apex: Point, a: Point, b: Point, c: Point) -> F64 {

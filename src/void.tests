@@ -50,7 +50,7 @@ fn is_near(actual: Bounds<F64>, expected: Bounds<F64>, meters: F64) -> Bool {
 
 test "an octahedron, worked by hand" {
   void = measure(octahedron(3000))
-  expect void.volume == 36.0
+  expect void.volume == 36.0 and void.unseen_percent == 0.0
   expect void.bounds == Bounds { low: vec3(-3.0, -3.0, -3.0), high: vec3(3.0, 3.0, 3.0) }
 }
 
@@ -150,19 +150,19 @@ test "a reading with no echo is filled in, and isn't in the box" {
   })
 
   void = measure(octahedron_with(middle))
-  expect void.volume.to_fixed(3) == "48.008"
+  expect void.volume.to_fixed(3) == "48.008" and void.unseen_percent.to_fixed(1) == "13.4"
   expect void.bounds == Bounds { low: vec3(-5.0, -4.001, -3.0), high: vec3(0.0, 2.0, 3.0) }
 }
 
 test "if the last ring has no echo, the lid moves to the one before" {
   void = measure(octahedron_with(ring_at(1800, [0; 4])))
-  expect void.volume == 18.0
+  expect void.volume == 18.0 and void.unseen_percent.to_fixed(1) == "36.6"
   expect void.bounds == Bounds { low: vec3(-3.0, -3.0, 0.0), high: vec3(3.0, 3.0, 3.0) }
 }
 
 test "the neighbors of a ring with no echo are joined" {
   void = measure(octahedron_with(ring_at(450, [0; 4])))
-  expect void.volume == 36.0
+  expect void.volume == 36.0 and void.unseen_percent.to_fixed(1) == "50.0"
 }
 
 // Scans all of the stope, with no echo where `is_lost` says, given the polar angle and the step.
@@ -184,6 +184,7 @@ test "a stope keeps its volume when every tenth reading has no echo" {
   whole = measure(survey_with_losses((_, _) => false))
   wet = measure(survey_with_losses((_, step) => step % 10 == 0))
   expect whole.volume.to_fixed(3) == "23986.834" and wet.volume.to_fixed(2) == "23985.27"
+  expect whole.unseen_percent.to_fixed(1) == "0.0" and wet.unseen_percent.to_fixed(1) == "9.8"
 }
 
 test "across a wide gap, a flat wall bulges into the rock, but the box doesn't" {
@@ -194,7 +195,7 @@ test "across a wide gap, a flat wall bulges into the rock, but the box doesn't" 
 
 test "rings with no echo at the end of a scan are a blind spot like any other" {
   short = measure(survey(degrees(0, 145), range_in_stope))
-  expect short.volume.to_fixed(3) == "15852.881"
+  expect short.volume.to_fixed(3) == "15852.881" and short.unseen_percent.to_fixed(1) == "20.7"
   expect measure(survey_with_losses((polar_angle, _) => polar_angle >= 1460)) == short
 }
 
@@ -252,7 +253,7 @@ test "the box is just that of the scanner and the rock that it saw" (sample: Sam
 
 fn box_of_surface(scan: Scan) -> Bounds<F64> {
   var box = Bounds.empty<F64>()
-  Surface.of(scan).each_triangle((a, b, c) => { box = box.union(Bounds.from_points([a, b, c])) })
+  Surface.of(scan).each_triangle((a, b, c, _) => { box = box.union(Bounds.from_points([a, b, c])) })
   box
 }
 
@@ -371,6 +372,16 @@ test "a void of any shape agrees with a plain model" (sample: Sample) {
 test "the shortest and the longest readings" {
   expect (measure(octahedron(1)).volume / 1.3333333e-9 - 1.0).abs() < 1e-6
   expect (measure(octahedron(u32.max_value())).volume / 1.0563755e20 - 1.0).abs() < 1e-6
+}
+
+test "a surface of under a square meter is wholly unseen" {
+  // Their areas are 0.995 and 1.0004 m2.
+  expect measure(octahedron(379)).unseen_percent == 100.0
+  expect measure(octahedron(380)).unseen_percent == 0.0
+
+  // This one is a line, with no area at all.
+  Scan { header, rings } = octahedron(3000)
+  expect measure(Scan { header, rings: [rings[0], rings[2]] }).unseen_percent == 100.0
 }
 
 test "the furthest position and the largest angles" {
