@@ -27,4 +27,5 @@ None.
 - Only one intake can watch a drop folder, but several can share a report and an archive.
 - Each line is added by saving the whole report under its name, so that a crash can't leave part of a line. Follow it with `tail -F`, and not `tail -f`.
 - In the report, a name's control characters and invalid bytes become U+FFFD, and a name that a spreadsheet would run as a formula gets a ' in front.
-- Volumes are in cubic meters and coordinates in meters, to three places.
+- A report has the last column if its first line has `unseen_percent` as a whole word, in small letters. A heading such as `my_unseen_percent` doesn't count.
+- Volumes are in cubic meters and coordinates in meters, to three places. `unseen_percent` is to one place.

@@ -86,6 +86,26 @@ test "a scan isn't counted again after the report is saved with CR LF line ends"
   })
 }
 
+test "a report from before unseen_percent keeps its text, and gets lines of nine cells"
+    with scenarios {
+  on_machine(() => {
+    earlier = "file,volume_m3,min_east_m,min_north_m,min_elevation_m,"
+      + "max_east_m,max_north_m,max_elevation_m,sha256,planned_m3\n"
+      + "z.cav,288.000,-6.000,-6.000,-6.000,6.000,6.000,6.000,{"0".repeat(64)},280\n"
+
+    write_file("report.csv", earlier)
+    _ = start_intake()
+    hash = codec.hex(sha256.sha256(octahedron_file(3000)))
+    for archived in ["a.cav", "a.cav a.cav.2"] {
+      write_file("drop/a.cav", octahedron_file(3000))
+      wait(1s)
+      expect names_in("archive") == archived
+      expect read_file("report.csv")
+        == "{earlier}a.cav,36.000,-3.000,-3.000,-3.000,3.000,3.000,3.000,{hash}\n"
+    }
+  })
+}
+
 test "a scan waits while the report is in UTF-16, where its line couldn't be read" with scenarios {
   on_machine(() => {
     intake = start_intake()

@@ -8,19 +8,25 @@ import ./void { Void }
 
 part report_lemmas
 
+const unseen_column = "unseen_percent"
+
 pub const heading = "file,volume_m3,"
-  + "min_east_m,min_north_m,min_elevation_m,max_east_m,max_north_m,max_elevation_m,sha256\n"
+  + "min_east_m,min_north_m,min_elevation_m,max_east_m,max_north_m,max_elevation_m,"
+  + "sha256,{unseen_column}\n"
 
 // A scan's line, without its newline. The scan is known by its hash alone, since its file may be
 // renamed while it's taken in, and a spreadsheet that saves the report rewrites the other cells.
-pub type Line { hash: Text, text: Text } where not text.has('\n'), not text.has('\r')
-  claim is_line_of(@text, @hash)
+// `short_text` stops at the hash.
+pub type Line { hash: Text, text: Row, short_text: Row }
+  claim is_line_of(@text, @hash) and is_line_of(@short_text, @hash)
+
+type Row = Text where not it.has('\n'), not it.has('\r')
 
 pub fn line_for(name: Str, contents: [u8], void: Void) -> Line {
   claim result.hash == codec.hex(sha256.sha256(contents))
 
   // These are the heading's columns.
-  claim result.text
+  claim result.short_text
     == name_cell(name)
       + ",{three_places(void.volume)}"
       + ",{three_places(void.bounds.low.x)}"
@@ -31,10 +37,13 @@ pub fn line_for(name: Str, contents: [u8], void: Void) -> Line {
       + ",{three_places(void.bounds.high.z)}"
       + ",{result.hash}"
 
+  claim result.text == result.short_text + ",{void.unseen_percent.to_fixed(1)}"
+
   (low, high) = (void.bounds.low, void.bounds.high)
   numbers = [void.volume, low.x, low.y, low.z, high.x, high.y, high.z].map(three_places)
   hash = codec.hex(sha256.sha256(contents))
-  Line { hash, text: "{name_cell(name)},{numbers.join(",")},{hash}" }
+  short_text = "{name_cell(name)},{numbers.join(",")},{hash}"
+  Line { hash, text: "{short_text},{void.unseen_percent.to_fixed(1)}", short_text }
 }
 
 // Only the name goes through the writer, which would put quotes around negative coordinates.
@@ -110,7 +119,8 @@ fn with_line(report: [u8], line: Line) -> List<u8> {
   claim if times_listed(report, line) > 0 {
     result == report
   } else {
-    any gap in ["", "\n"] { result == report + gap + line.text + "\n" }
+    text = if has_unseen_column(report) { line.text } else { line.short_text }
+    any gap in ["", "\n"] { result == report + gap + text + "\n" }
   }
 
   if report.split_where(byte => byte is '\n' | '\r').any(row => line.is_repeat_of(row)) {
@@ -121,10 +131,21 @@ fn with_line(report: [u8], line: Line) -> List<u8> {
 
   // Someone may have edited the report, and left its last line open.
   if not longer.ends_with("\n") { longer.push('\n') }
-  proof appending_adds_one_row(report, longer, line)
-  longer.extend(line.text)
+
+  // A report without the last column may have an engineer's own in its place.
+  text = if has_unseen_column(report) { line.text } else { line.short_text }
+  proof appending_adds_one_row(report, longer, line, text)
+  longer.extend(text)
   longer.push('\n')
   longer
+}
+
+// Whether the first line has the column's name as a whole word.
+fn has_unseen_column(report: [u8]) -> Bool {
+  first_line = report[..report.find_where(byte => byte is '\n' | '\r') else report.size]
+  first_line
+    .split_where(byte => not (byte.is_letter() or byte.is_digit() or byte == '_'))
+    .any(word => word == unseen_column.bytes)
 }
 
 fn Line.is_repeat_of(self, row: [u8]) -> Bool {

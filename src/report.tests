@@ -12,17 +12,17 @@ const stope = Void {
   unseen_percent: 20.66,
 }
 
-test "a line has the name, the volume, the box and the hash" {
+test "a line has the name, the volume, the box, the hash and the unseen share" {
   expect line_for("a.cav", "abc", stope).text
     == "a.cav,24000.123,0.000,7000000.500,-812.250,30.000,7000020.000,-772.000,"
-      + "ba7816bf8f01cfea414140de5dae2223b00361a396177a9cb410ff61f20015ad"
+      + "ba7816bf8f01cfea414140de5dae2223b00361a396177a9cb410ff61f20015ad,20.7"
 }
 
 test "no name can break its line or shift the columns" (name: Text) {
   line = line_for(name, "", stope).text
   expect line.count("\n") == 0
   [cells] = csv.rows(line, ',') else panic("a line is one row")
-  expect cells.size == 9 and cells[1] == "24000.123"
+  expect cells.size == 10 and cells[1] == "24000.123"
 }
 
 test "a name can't run as a formula in a spreadsheet" {
@@ -38,7 +38,26 @@ test "each line is added once, below the heading"
 
 test "a last line with no newline is kept whole" {
   line = line_for("b", "", stope)
-  expect with_line("file\na,1", line) == "file\na,1\n{line.text}\n".bytes
+  expect with_line("{heading}a,1", line) == "{heading}a,1\n{line.text}\n".bytes
+  expect with_line("file\na,1", line) == "file\na,1\n{line.short_text}\n".bytes
+}
+
+fn cells_added_to(report: Str) -> Int {
+  added = with_line(report, line_for("a", "", stope))[report.size..]
+  added.split(',').count()
+}
+
+test "a line has ten cells just if the report's first line has the word unseen_percent" {
+  end = each(LineEnd.all).characters
+  expect cells_added_to("file,sha256,unseen_percent,planned_m3{end}") == 10
+  expect cells_added_to("\u{feff}unseen_percent\tfile{end}") == 10
+  expect cells_added_to("\"file\";\"unseen_percent (%)\"{end}") == 10
+  expect cells_added_to("file,unseen_percent") == 10
+
+  expect cells_added_to("file,sha256{end}") == 9
+  expect cells_added_to("file,sha256{end}unseen_percent.cav,1{end}") == 9
+  expect cells_added_to("{end}{heading}") == 9
+  expect cells_added_to("file,sha256,my_unseen_percent,unseen_percentile{end}") == 9
 }
 
 // Other forms that the report's file may be given, and whether a line of UTF-8 can be read there.
@@ -133,7 +152,7 @@ test "a scan is found again under any name, after a spreadsheet has saved the re
   dialect: Dialect,
 ) {
   line = line_for(name, "abc", stope)
-  saved = dialect.save(with_line(heading, line))
+  saved = dialect.save(with_line(each(heading, heading.replace(",unseen_percent", "")), line))
   expect with_line(saved, line) == saved
   expect with_line(saved, line_for(later_name, "abc", stope)) == saved
 }
@@ -147,6 +166,7 @@ type Step = add(NameIndex, ScanNumber) | save(Dialect)
 
 test "a scan gets a line just if none with its contents came before" (steps: List<Step>) {
   var report = copy heading.bytes, as_written = copy heading.bytes, seen = Set<Int>()
+  var is_heading_first = true
   for step in steps {
     match step {
       :add(index, number) => {
@@ -155,14 +175,18 @@ test "a scan gets a line just if none with its contents came before" (steps: Lis
         if seen.has(number) {
           expect longer == report
         } else {
-          expect longer.size > report.size and longer.ends_with("\n{line.text}\n")
+          text = if is_heading_first { line.text } else { line.short_text }
+          expect longer.size > report.size and longer.ends_with("\n{text}\n")
           as_written.extend("{line.text}\n")
         }
 
         seen.add(number)
         report = longer
       }
-      :save(dialect) => report = dialect.save(as_written)
+      :save(dialect) => {
+        report = dialect.save(as_written)
+        is_heading_first = not dialect.reverses_rows or seen.is_empty()
+      }
     }
   }
 }

@@ -6,18 +6,19 @@ proof fn line_has_hash(row: [u8], hash: [u8]) {
 }
 
 // `closed` is the report once its last line has a newline.
-proof fn appending_adds_one_row(report: [u8], closed: [u8], line: Line) {
+proof fn appending_adds_one_row(report: [u8], closed: [u8], line: Line, text: Str) {
+  require text == line.text or text == line.short_text
   require closed.ends_with("\n"), closed == report or closed == report + "\n"
-  claim times_listed(closed + line.text + "\n", line) == times_listed(report, line) + 1
+  claim times_listed(closed + text + "\n", line) == times_listed(report, line) + 1
 
   earlier = closed[..closed.size - 1]
   prove closed == earlier + "\n" + []
-  prove closed + line.text + "\n" == earlier + "\n" + (line.text + "\n" + [])
+  prove closed + text + "\n" == earlier + "\n" + (text + "\n" + [])
   prove not is_line_of([], line.hash)
-  prove rows_of([]) == [[]] and rows_of(line.text) == [line.text]
+  prove rows_of([]) == [[]] and rows_of(text) == [text]
   rows_join(earlier, [])
-  rows_join(earlier, line.text + "\n" + [])
-  rows_join(line.text, [])
+  rows_join(earlier, text + "\n" + [])
+  rows_join(text, [])
 }
 
 proof fn rows_join(first: [u8], second: [u8]) {

@@ -32,8 +32,8 @@ done
 # A sphere with a radius of 10 m holds 4188.790 m3.
 test -e rejects/sparse.cav
 test -e archive/largest.cav
-grep -q '^largest.cav,4188.787,-10.000,-10.000,-10.000,10.000,10.000,10.000,' report.csv
+grep -q '^largest.cav,4188.787,-10.000,-10.000,-10.000,10.000,10.000,10.000,.*,0.0$' report.csv
 
 # Its echoes are all to the east and a little north, so the box doesn't go west or south.
 test -e archive/lossy.cav
-grep -q '^lossy.cav,4188.787,0.000,0.000,-10.000,9.963,0.998,10.000,' report.csv
+grep -q '^lossy.cav,4188.787,0.000,0.000,-10.000,9.963,0.998,10.000,.*,100.0$' report.csv

@@ -35,7 +35,7 @@ wait_for test -e archive/waiting.cav
 awk -F, -v hash="$(sha256sum < scan | cut -d' ' -f1)" '
   function near(actual, expected, by) { return actual > expected - by && actual < expected + by }
   NR == 2 {
-    is_right = $1 == "waiting.cav" && near($2, 24000, 24) && $9 == hash
+    is_right = $1 == "waiting.cav" && near($2, 24000, 24) && $9 == hash && $10 == "0.0"
     split("511990 7249992 -835 512020 7250012 -795", box, " ")
     for (i = 1; i <= 6; i++) is_right = is_right && near($(i + 2), box[i], 0.002)
   }
