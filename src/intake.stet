@@ -8,7 +8,7 @@ import ./void
 pub data Intake { folders: Folders, report: Path }
 
 pub type Outcome =
-  | archived(new_name: Text, volume: F64, has_new_line: Bool)
+  | archived(new_name: Text, volume: F64, unseen_percent: F64, has_new_line: Bool)
   | rejected(new_name: Text, Defect)
   | in_use  // It's open for writing, or has changed since it was listed.
   | awaiting_trailer
@@ -65,7 +65,8 @@ pub fn Intake.take_in(self, arrival: Arrival, is_abandoned: Bool) -> Outcome {
   // Unless a file call fails, a file only stays if it's in use or may be unfinished.
   claim if succeeds {
     match result {
-      :archived(new_name, _, _) => Folders.move_out(destination: :archive) returned some(new_name)
+      :archived(new_name, _, _, _) =>
+        Folders.move_out(destination: :archive) returned some(new_name)
       :rejected(new_name, _) => Folders.move_out(destination: :rejects) returned some(new_name)
       :in_use => folders.is_at_rest returned false or folders.still_has returned false
       :awaiting_trailer => any io.read(path, _) returned contents {
@@ -87,7 +88,7 @@ pub fn Intake.take_in(self, arrival: Arrival, is_abandoned: Bool) -> Outcome {
   measured = void.measure(decoded)
   has_new_line = report.append(@report, report.line_for(arrival.name, contents, measured))
   new_name = @folders.move_out(arrival, :archive, contents) else return :in_use
-  :archived(new_name, measured.volume, has_new_line)
+  :archived(new_name, measured.volume, measured.unseen_percent, has_new_line)
 }
 
 spec fn was_read(path: Path, contents: [u8]) -> Bool {

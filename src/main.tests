@@ -65,9 +65,9 @@ test "files that were waiting are taken in at the start, and later ones as they 
     expect intake.wait_for_exit(1s) == 143
     expect intake.stderr().lines() == [
       `watching drop`,
-      `"a": 36.000 m3; archived as a`,
+      `"a": 36.000 m3; 0.0% unseen; archived as a`,
       `"b": the trailer says 4 rings, but there are 3; rejected as b`,
-      `"c": 288.000 m3; archived as c`,
+      `"c": 288.000 m3; 0.0% unseen; archived as c`,
     ]
   })
 }
@@ -94,7 +94,7 @@ test "a report from before unseen_percent keeps its text, and gets lines of nine
       + "z.cav,288.000,-6.000,-6.000,-6.000,6.000,6.000,6.000,{"0".repeat(64)},280\n"
 
     write_file("report.csv", earlier)
-    _ = start_intake()
+    intake = start_intake()
     hash = codec.hex(sha256.sha256(octahedron_file(3000)))
     for archived in ["a.cav", "a.cav a.cav.2"] {
       write_file("drop/a.cav", octahedron_file(3000))
@@ -103,6 +103,11 @@ test "a report from before unseen_percent keeps its text, and gets lines of nine
       expect read_file("report.csv")
         == "{earlier}a.cav,36.000,-3.000,-3.000,-3.000,3.000,3.000,3.000,{hash}\n"
     }
+
+    expect intake.stderr().lines()[1..] == [
+      `"a.cav": 36.000 m3; 0.0% unseen; archived as a.cav`,
+      `"a.cav": 36.000 m3; 0.0% unseen; already in the report; archived as a.cav.2`,
+    ]
   })
 }
 
@@ -128,8 +133,18 @@ test "the log says when a scan gets no line because it has one" with scenarios {
     intake = start_intake()
     wait(1s)
     expect volumes() == ["a 36.000"] and names_in("archive") == "a b"
-    expect intake.stderr().lines()[1..]
-      == [`"a": 36.000 m3; archived as a`, `"b": 36.000 m3; already in the report; archived as b`]
+    expect intake.stderr().lines()[1..] == [
+      `"a": 36.000 m3; 0.0% unseen; archived as a`,
+      `"b": 36.000 m3; 0.0% unseen; already in the report; archived as b`,
+    ]
+  })
+}
+
+test "the log says how much of a scan went unseen" with scenarios {
+  on_machine(() => {
+    scan = logger.octahedron_with(logger.ring_at(1800, [0; 4]))
+    write_file("drop/a", logger.file_of(scan.header, scan.rings))
+    expect start_intake().stderr().lines()[1..] == [`"a": 18.000 m3; 36.6% unseen; archived as a`]
   })
 }
 

@@ -85,9 +85,10 @@ fn Watcher.try_file(self, arrival: Arrival, unchanged_since: MonotonicTime) -> M
   }
 
   match outcome {
-    :archived(new_name, volume, has_new_line) => {
+    :archived(new_name, volume, unseen_percent, has_new_line) => {
+      (size, share) = (volume.to_fixed(3), unseen_percent.to_fixed(1))
       remark: LogLine = if has_new_line { "" } else { "already in the report; " }
-      Log.line("{arrival.name}: {volume.to_fixed(3)} m3; {remark}archived as {new_name}")
+      Log.line("{arrival.name}: {size} m3; {share}% unseen; {remark}archived as {new_name}")
       none
     }
     :rejected(new_name, defect) => {
