@@ -184,6 +184,26 @@ test "a scan with an echo in just one ring is rejected at once, and the log says
   })
 }
 
+test "a file with a temporary name is left alone until it's renamed" with scenarios {
+  on_machine(() => {
+    _ = start_intake()
+    write_file("drop/a.cav.part", octahedron_file(3000))
+    write_file("drop/B.TMP", octahedron_file(6000))
+    write_file("drop/c.tmp", octahedron_file(3000)[..58])
+    wait(2m)
+    expect names_in("drop") == "B.TMP a.cav.part c.tmp" and volumes().is_empty()
+
+    main_host().run_function(() => {
+      io.rename("drop/a.cav.part", "drop/a.cav") catch e { panic("{e}") }
+    })
+
+    write_file("drop/d.part.cav", octahedron_file(9000))
+    wait(1s)
+    expect volumes() == ["a.cav 36.000", "d.part.cav 972.000"]
+    expect (names_in("drop"), names_in("archive")) == ("B.TMP c.tmp", "a.cav d.part.cav")
+  })
+}
+
 test "a file that can't be read holds up no others, and is tried again" with scenarios {
   on_machine(() => {
     write_file("drop/a", octahedron_file(3000))
