@@ -65,3 +65,41 @@ test "a held file is listed first, and a newer one of its name can't replace it"
     and folders.move_out(newer, :archive, "newer") == "a.2"
   expect io.read_text("archive/a") == "older" and io.read_text("archive/a.2") == "newer"
 }
+
+// Names are made of these, and the last says whether the file is still being written.
+table Piece  | spelling: Str | is_temporary: Bool {
+  scan       | ".cav"        | false
+  tmp        | ".tmp"        | true
+  tmp_upper  | ".TMP"        | true
+  part       | ".part"       | true
+  part_mixed | ".pArT"       | true
+  tilde      | "~"           | true
+  no_dot     | "part"        | false
+  longer     | ".tmpl"       | false
+  number     | ".2"          | false
+}
+
+test "a file is left for its writer just if its name has a temporary ending" {
+  ending = each(Piece.all)
+  name = "a{each(Piece.all).spelling}{ending.spelling}"
+  Fs.files["drop/{name}"] = []
+  expect folders.arrivals().is_empty() == ending.is_temporary
+}
+
+test "a file that a crash left held is listed until it leaves, whatever stops its move" {
+  name = "a{each(Piece.all.filter(piece => piece is not :tilde)).spelling}"
+  Fs.files["drop/.cavity-intake/{name}"] = "first".bytes
+  [held] = folders.arrivals() else panic("it's listed")
+
+  io.make_folders("archive")
+  if each(false, true) {
+    expect folders.move_out(held, :archive, "other") is none
+  } else {
+    file_details.chmod("archive", 0o555)
+    expect folders.move_out(held, :archive, "first") fails io.Error { reason: :denied, .. }
+    file_details.chmod("archive", 0o755)
+  }
+
+  [again] = folders.arrivals() else panic("it's still listed")
+  expect folders.move_out(again, :archive, "first") == name
+}
