@@ -15,8 +15,8 @@ None.
 9. `unseen_percent` is always a number from 0 to 100.
 
 ## Other rules
-- Other programs' subfolders, symbolic links, pipes, and names that start with a dot or end in ~ are ignored.
-- A file leaves by way of .cavity-intake, a folder that the intake keeps inside the drop folder. A file that a crash leaves there is taken in from there, under its own name. Until it has gone, a newer file of that name can't be moved.
+- Other programs' subfolders, symbolic links and pipes are ignored.
+- A file leaves by way of .cavity-intake, a folder that the intake keeps inside the drop folder. A file that a crash leaves there is taken in from there, under its own name. Until it has gone, a newer file of that name can't be moved. That goes for a name that ends in .tmp or .part too, and such a file stays there if it can't be moved on.
 - A name that's taken in the archive or the rejects folder gets a number, as in a.cav.2. The report keeps the logger's name, and its hash tells such scans apart.
 - A file with the contents of one that's already in the report is archived without a second line. The report is searched for its hash, so a spreadsheet may save it with other line ends, quotes, names or number formats, with semicolons or tabs, sorted, or with more columns.
 - A file with a bad header or a bad ring is rejected at once too, and so is one that's larger than any scan, or has fewer than two rings with an echo.

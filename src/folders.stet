@@ -19,12 +19,18 @@ pub fn Folders.arrivals(self) -> List<Arrival> {
 
 fn files_in(folder: Path, is_held: Bool) -> List<Arrival> {
   io.list(folder)
-    .filter(entry => entry.stat.kind is :file and not is_temporary(entry.name))
+    .filter(entry => entry.stat.kind is :file and not is_hidden(entry.name))
+    .filter(entry => is_held or not is_temporary(entry.name))
     .map(entry => Arrival { name: entry.name, stat: entry.stat, is_held })
 }
 
 // Programs such as rsync give a file a name like this until it's complete.
-fn is_temporary(name: Str) -> Bool { name.starts_with(".") or name.ends_with("~") }
+fn is_hidden(name: Str) -> Bool { name.starts_with(".") or name.ends_with("~") }
+
+// So may a logger. But earlier versions took such files in, so a crash may have left one held.
+fn is_temporary(name: Str) -> Bool {
+  [".tmp", ".part"].any(ending => name.lower_ascii().ends_with(ending))
+}
 
 // A file passes through here on its way out. It's still in the drop folder, so the next run finds
 // it after a crash, but the logger can't replace it.
@@ -125,6 +131,7 @@ pub fn Folders.move_out(
 // If the name has been taken again, or this fails, the file stays held and is taken in from there.
 // Under any other name, it could be counted twice.
 fn Folders.put_back(self, held: Path, name: Str) {
+  if is_temporary(name) { return }  // It would never be listed again.
   io.rename_new(held, file_in(@drop, name)) catch _ {}
 }
 

@@ -464,18 +464,18 @@ test "whenever a scan or a damaged file is rewritten, what leaves is what was ju
 test "a scan that's renamed just after it gets its line doesn't get another" with scenarios {
   on_machine(() => {
     _ = start_intake()
-    write_file("drop/a.tmp", octahedron_file(3000))
+    write_file("drop/a.new", octahedron_file(3000))
     _ = sim.pause_at_file_operation(
       first_rename,
       1m,
       () => wait(1s),
       _ => {
-        main_host().run_function(() => io.rename("drop/a.tmp", "drop/a") catch e { panic("{e}") })
+        main_host().run_function(() => io.rename("drop/a.new", "drop/a") catch e { panic("{e}") })
       },
     )
 
     wait(5s)
-    expect names_in("archive") == "a" and volumes() == ["a.tmp 36.000"]
+    expect names_in("archive") == "a" and volumes() == ["a.new 36.000"]
   })
 }
 

@@ -40,3 +40,10 @@ test "a scan that a crash left held keeps its name, even if a new one has that t
   expect lines == ["a 288.000", "a 36.000"]
   expect Fs.files.keys().sorted() == ["archive/a", "archive/a.2", "report.csv"]
 }
+
+test "a scan that a crash left held under a temporary name is still taken in" {
+  var watcher = watcher_after_write()
+  Fs.files["drop/.cavity-intake/b.part"] = octahedron_file(6000)
+  watcher.sweep()
+  expect Fs.files.has("archive/b.part") and io.read_text("report.csv").contains("\nb.part,288.000,")
+}

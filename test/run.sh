@@ -67,6 +67,13 @@ next_scan; cp scan "drop/$odd"
 for name in renamed.cav linked.cav "$odd"; do wait_for test -e "archive/$name"; done
 test "$(wc -l < report.csv)" = 6
 
+# A scan under a temporary name waits for its rename, even past the settle time.
+next_scan; cp scan drop/patient.cav.part
+sleep 2
+mv drop/patient.cav.part drop/patient.cav
+wait_for test -e archive/patient.cav
+grep -q '^patient.cav,' report.csv
+
 # A scan that a crash left on its way out is taken in under its own name.
 next_scan; cp scan drop/.held; mv drop/.held drop/.cavity-intake/held.cav
 wait_for test -e archive/held.cav
