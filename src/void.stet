@@ -14,6 +14,7 @@ const min_area = 1.0
 pub fn measure(scan: Scan) -> Void {
   claim result.volume >= 0.0 and result.volume.is_finite()
   claim 0.0 <= result.unseen_percent <= 100.0
+  claim identical(result.bounds, Surface.of(scan).bounds())
 
   enclosed_by(Surface.of(scan))
 }
@@ -23,6 +24,7 @@ pub fn measure(scan: Scan) -> Void {
 fn enclosed_by(surface: Surface) -> Void {
   claim result.volume >= 0.0 and result.volume.is_finite()
   claim 0.0 <= result.unseen_percent <= 100.0
+  claim identical(result.bounds, surface.bounds())
 
   var volume = 0.0, seen = 0.0, unseen = 0.0
   surface.each_triangle((a, b, c, unseen_thirds) => {
