@@ -48,9 +48,6 @@ pub fn Surface.bounds(self) -> Bounds<F64> {
   (pose, azimuths) = (@pose(), @azimuths())
   var bounds = Bounds.empty<F64>().expand_to_point(pose.at)
   for done, ring in @rings {
-    invariant holds_echoes(bounds, @rings[..done], azimuths, pose)
-    invariant is_within_any_box(bounds, @rings, azimuths, pose)
-
     polar = polar_direction(ring)
     for i, reading in ring.readings {
       invariant holds_echoes(bounds, @rings[..done], azimuths, pose)

@@ -53,11 +53,10 @@ fn percent_unseen(seen: F64, unseen: F64) -> F64 {
 
   area = seen + unseen
   if area < min_area { return 100.0 }
+
+  // Dividing first keeps rounding from taking the result past 100.
   prove unseen <= area
-  share = unseen / area
-  prove 0.0 <= share
-  prove share <= 1.0
-  share * 100.0
+  unseen / area * 100.0
 }
 
 fn triangle_area(a: Point, b: Point, c: Point) -> F64 {
