@@ -1,0 +1,117 @@
+// Decodes a planned stope from an OBJ file. README.md gives the rules.
+import vectors { vec3 }
+import extra/space { Bounds }
+import ./solid { Triangle }
+import ./surface { Point }
+
+pub const max_file_size = 20_000_000
+const max_coordinate = 1e9
+const min_volume = 1.0
+
+// In cubic meters. A volume that's this close to a limit counts as on it, since it was rounded.
+pub const rounding = 1e-6
+
+// The triangles point out, whichever way they did in the file.
+pub type Plan {
+  pub readonly triangles: List<Triangle>,
+  pub readonly volume: F64,
+  pub readonly bounds: Bounds<F64>,
+}
+
+// Why a file isn't a plan. Lines and corners are numbered from 1.
+pub type Defect =
+  | bad_corner(line: Size)
+  | bad_face(line: Size)
+  | open_edge(from: Size, to: Size)
+  | repeated_edge(from: Size, to: Size)
+  | too_small
+  | too_large
+
+pub Defect is Shown {
+  fn text(self) -> LogLine {
+    match self {
+      :bad_corner(line) => "the corner on line {line} needs three numbers within a billion of zero"
+      :bad_face(line) => "the face on line {line} needs three or more numbers of earlier corners"
+      :open_edge(from, to) => "it isn't closed, as no face goes back from corner {to} to {from}"
+      :repeated_edge(from, to) => "it isn't closed, as two faces go from corner {from} to {to}"
+      :too_small => "it's under 1 m3"
+      :too_large => "it's over 20 MB"
+    }
+  }
+}
+
+// Each face is a triangle of indexes into `corners`. Of corners at one place, it has the first.
+data Mesh { corners: List<Point>, faces: List<[Size; 3]> }
+
+pub fn decode(bytes: [u8]) -> Plan fails Defect {
+  Mesh { corners, faces } = parse(bytes)
+  check_is_closed(faces)
+
+  triangles = faces.map(([a, b, c]) => Triangle { a: corners[a], b: corners[b], c: corners[c] })
+  volume = solid.volume_of(triangles)
+  if volume.abs() < min_volume - rounding { fail :too_small }
+  Plan {
+    triangles: if volume > 0.0 { triangles } else { triangles.map(Triangle.reversed) },
+    volume: volume.abs(),
+    bounds: solid.bounds_of(triangles),
+  }
+}
+
+fn parse(bytes: [u8]) -> Mesh fails Defect {
+  var corners = List<Point>(), faces = List<[Size; 3]>()
+  var first_at = Map<(u64, u64, u64), Size>(), firsts = List<Size>()
+
+  // A byte-order mark would hide a corner on the first line, and so renumber the others.
+  for index, line in (bytes.strip_prefix("\u{feff}") else bytes).lines() {
+    words = line.words().list()
+    keyword = words.first() else continue
+    if keyword == "v".bytes {
+      corner = parse_corner(words[1..]) else fail :bad_corner(index + 1)
+      firsts.push(first_at.get_or_insert(place(corner), corners.size))
+      corners.push(corner)
+    } else if keyword == "f".bytes {
+      fan = parse_face(words[1..], firsts) else fail :bad_face(index + 1)
+      for i in 2..fan.size { faces.push([fan[0], fan[i - 1], fan[i]]) }
+    }
+  }
+
+  Mesh { corners, faces }
+}
+
+fn parse_corner(words: [[u8]]) -> Point? {
+  [east, north, elevation, ..] = words else return none
+  corner = vec3(try east.to_float(), try north.to_float(), try elevation.to_float())
+  if corner.max_abs_component() <= max_coordinate { corner } else { none }
+}
+
+// Adding zero makes -0 the same as 0.
+fn place(corner: Point) -> (u64, u64, u64) {
+  ((corner.x + 0.0).bits(), (corner.y + 0.0).bits(), (corner.z + 0.0).bits())
+}
+
+// `firsts` has an item for each corner so far, which is the first corner at its place.
+fn parse_face(words: [[u8]], firsts: [Size]) -> List<Size>? {
+  if words.size < 3 { return none }
+  var fan = List<Size>()
+  for word in words {
+    number = try word.cut('/').0.to_int()
+    if not (1 <= number <= firsts.size) { return none }
+    fan.push(firsts[number - 1])
+  }
+
+  fan
+}
+
+fn check_is_closed(faces: [[Size; 3]]) fails Defect {
+  var edges = Set<(Size, Size)>()
+  for [a, b, c] in faces {
+    for (from, to) in [(a, b), (b, c), (c, a)] {
+      if edges.has((from, to)) { fail :repeated_edge(from + 1, to + 1) }
+      edges.add((from, to))
+    }
+  }
+
+  for (from, to) in edges {
+    if not edges.has((to, from)) { fail :open_edge(from + 1, to + 1) }
+  }
+}

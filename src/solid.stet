@@ -1,0 +1,25 @@
+// Solids that are given by the triangles around them.
+import extra/space { Bounds }
+import ./surface { Point }
+
+// The corners go counterclockwise as seen from outside.
+pub data Triangle { a: Point, b: Point, c: Point }
+
+pub fn Triangle.reversed(self) -> Triangle { Triangle { a: @a, b: @c, c: @b } }
+
+pub fn Triangle.bounds(self) -> Bounds<F64> {
+  Bounds { low: @a.min(@b).min(@c), high: @a.max(@b).max(@c) }
+}
+
+pub fn bounds_of(triangles: [Triangle]) -> Bounds<F64> {
+  var bounds = Bounds.empty<F64>()
+  for triangle in triangles { bounds = bounds.union(triangle.bounds()) }
+  bounds
+}
+
+// It's negative if the faces point in.
+pub fn volume_of(triangles: [Triangle]) -> F64 {
+  // The mine's own origin is so far off that rounding would swamp the sum.
+  apex = triangles.first()?.a else return 0.0
+  triangles.sum(face => (face.a - apex).dot((face.b - face.a).cross(face.c - face.a))) / 6.0
+}
