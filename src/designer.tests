@@ -1,5 +1,6 @@
 // Plays the design software, for the other tests.
 import vectors { vec3 }
+import ./plan { Plan }
 import ./surface { Point }
 
 // The ticket's p.obj.
@@ -58,4 +59,38 @@ pub fn block(low: Point, high: Point) -> List<Face> {
 
 pub fn cube(low: F64, high: F64) -> List<Face> {
   block(vec3(low, low, low), vec3(high, high, high))
+}
+
+pub fn plan_of(faces: [Face]) -> Plan { plan.decode(file_of(faces)) }
+
+type Step = Int where -3 <= it <= 3
+type Length = Int where 1 <= it <= 4
+
+// Generated values for a block with a notch in one corner. It's on a small grid, so that its faces
+// often coincide with another's, or lie in a plane with the origin.
+pub data Notched { low: [Step; 3], size: [Length; 3], notch: [Length; 2], fan_start: u8 }
+
+// Returns two blocks, as their low and high corners, that make it up.
+pub fn Notched.blocks(self) -> [(Point, Point); 2] {
+  low = vec3(F64(@low[0]), F64(@low[1]), F64(@low[2]))
+  inner = low + vec3(F64(@size[0]), F64(@size[1]), F64(@size[2]))
+  [
+    (low, inner + vec3(F64(@notch[0]), 0.0, 0.0)),
+    (vec3(low.x, inner.y, low.z), inner + vec3(0.0, F64(@notch[1]), 0.0)),
+  ]
+}
+
+pub fn Notched.faces(self) -> List<Face> {
+  [(low, east), (_, north)] = @blocks()
+  var outline: List<(F64, F64)> = [
+    (low.x, low.y),
+    (east.x, low.y),
+    (east.x, east.y),
+    (north.x, east.y),
+    (north.x, north.y),
+    (low.x, north.y),
+  ]
+
+  outline.rotate_left(Int(@fan_start) % 6)
+  prism(outline, low.z, east.z)
 }

@@ -7,6 +7,10 @@ pub data Triangle { a: Point, b: Point, c: Point }
 
 pub fn Triangle.reversed(self) -> Triangle { Triangle { a: @a, b: @c, c: @b } }
 
+pub fn Triangle.relative_to(self, origin: Point) -> Triangle {
+  Triangle { a: @a - origin, b: @b - origin, c: @c - origin }
+}
+
 pub fn Triangle.bounds(self) -> Bounds<F64> {
   Bounds { low: @a.min(@b).min(@c), high: @a.max(@b).max(@c) }
 }

@@ -1,0 +1,97 @@
+// Measures the volume that two solids share.
+//
+// A solid is the sum of the tetrahedra between one point and its triangles, if those that have
+// their backs to the point count as negative. That holds for any shape and any point, so the shared
+// volume is a sum over pairs of tetrahedra. Nothing asks whether a point is inside a solid, and so
+// faces may touch or coincide.
+import ./solid { Triangle }
+import ./surface { Point }
+
+// The tetrahedron between the origin and a triangle. It's where `side.dot(point)` is positive for
+// each side, and `base.dot(point)` is under `limit`.
+data Cone { sides: [Point; 3], base: Point, limit: F64, sign: F64 }
+
+// The second solid is given a triangle at a time, so that it needn't fit in memory.
+pub type Overlap { apex: Point, cones: List<Cone>, total: F64 = 0.0 }
+
+// Any apex gives the same answer but for rounding, which is least if it's near the solids.
+pub fn Overlap.new(first: [Triangle], apex: Point) -> Overlap {
+  Overlap { apex, cones: first.filter_map(triangle => cone_of(triangle.relative_to(apex))) }
+}
+
+pub fn Overlap.add(edit self, triangle: Triangle) {
+  relative = triangle.relative_to(@apex)
+  for cone in @cones { @total += cone.volume_shared_with(relative) }
+}
+
+pub fn Overlap.volume(take self) -> F64 { @total }
+
+// Returns none if the triangle is edge on to the origin, but for rounding. There's then no volume,
+// and the sides could point anywhere.
+fn cone_of(triangle: Triangle) -> Cone? {
+  Triangle { a, b, c } = triangle
+  signed = a.dot(b.cross(c))
+  if signed.abs() <= 1e-14 * sum_of_products(a.abs(), b.abs(), c.abs()) { return none }
+
+  sign = if signed > 0.0 { 1.0 } else { -1.0 }
+  sides = [a.cross(b) * sign, b.cross(c) * sign, c.cross(a) * sign]
+  Cone { sides, base: sides[0] + sides[1] + sides[2], limit: signed.abs(), sign }
+}
+
+// Adds up the six terms of `a.dot(b.cross(c))`, whose size says how far it can be out.
+fn sum_of_products(a: Point, b: Point, c: Point) -> F64 {
+  a.x * (b.y * c.z + b.z * c.y) + a.y * (b.z * c.x + b.x * c.z) + a.z * (b.x * c.y + b.y * c.x)
+}
+
+// Returns the volume that's also in the tetrahedron under this triangle, with both their signs.
+fn Cone.volume_shared_with(self, triangle: Triangle) -> F64 {
+  @sign * sum_in_front(triangle, @sides[0], 0.0, first => {
+    sum_in_front(first, @sides[1], 0.0, second => {
+      sum_in_front(second, @sides[2], 0.0, part => @volume_under(part))
+    })
+  })
+}
+
+// The triangle is between the sides. What's past the base is drawn back onto it.
+fn Cone.volume_under(self, triangle: Triangle) -> F64 {
+  lost = sum_in_front(triangle, @base, @limit, past => {
+    kept = @share_before(past.a) * @share_before(past.b) * @share_before(past.c)
+    volume_from_origin(past) * (1.0 - kept)
+  })
+
+  volume_from_origin(triangle) - lost
+}
+
+// How much of the way to this point is before the base.
+fn Cone.share_before(self, point: Point) -> F64 { @limit / max(@base.dot(point), @limit) }
+
+fn volume_from_origin(triangle: Triangle) -> F64 {
+  Triangle { a, b, c } = triangle
+  a.dot((b - a).cross(c - a)) / 6.0
+}
+
+// Cuts out the part of a triangle where `normal.dot(point)` is over `level`, and adds up `measure`
+// over the triangles that make up that part.
+fn sum_in_front(whole: Triangle, normal: Point, level: F64, measure: fn(Triangle) -> F64) -> F64 {
+  var a = whole.a, b = whole.b, c = whole.c
+  var at_a = normal.dot(a) - level, at_b = normal.dot(b) - level, at_c = normal.dot(c) - level
+  if at_a <= 0.0 and at_b <= 0.0 and at_c <= 0.0 { return 0.0 }
+  if at_a >= 0.0 and at_b >= 0.0 and at_c >= 0.0 { return measure(whole) }
+
+  // Go around until a is in front and c isn't.
+  for _ in 0..2 {
+    if at_a <= 0.0 or at_c > 0.0 { (a, b, c, at_a, at_b, at_c) = (b, c, a, at_b, at_c, at_a) }
+  }
+
+  on_ac = crossing(a, c, at_a, at_c)
+  if at_b <= 0.0 {
+    return measure(Triangle { a, b: crossing(a, b, at_a, at_b), c: on_ac })
+  }
+
+  on_bc = crossing(b, c, at_b, at_c)
+  measure(Triangle { a, b, c: on_bc }) + measure(Triangle { a, b: on_bc, c: on_ac })
+}
+
+fn crossing(front: Point, back: Point, at_front: F64, at_back: F64) -> Point {
+  front + (back - front) * (at_front / (at_front - at_back))
+}

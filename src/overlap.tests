@@ -1,0 +1,60 @@
+import arrays
+import vectors { vec3 }
+import extra/space { Quat }
+import ./designer { Face, Notched, cube, plan_of }
+
+fn shared_by(first: [Face], second: [Face], apex: Point) -> F64 {
+  var overlap = Overlap.new(plan_of(first).triangles, apex)
+  for triangle in plan_of(second).triangles { overlap.add(triangle) }
+  overlap.volume()
+}
+
+test "two cubes, from inside, outside, a face, an edge or a corner" {
+  places = [-5.0, 0.0, 1.0, 1.5, 2.0]
+  apex = vec3(each(places), each(places), each(places))
+  for (low, high, expected) in [
+    (1.0, 3.0, 1.0),
+    (0.0, 2.0, 8.0),
+    (-1.0, 4.0, 8.0),
+    (2.0, 4.0, 0.0),
+  ] {
+    expect (shared_by(cube(0.0, 2.0), cube(low, high), apex) - expected).abs() < 1e-12
+  }
+}
+
+fn shared_by_blocks(first: Notched, second: Notched) -> F64 {
+  first.blocks().sum(((low, high)) => second.blocks().sum(((other_low, other_high)) => {
+    size = (high.min(other_high) - low.max(other_low)).max(vec3(0.0, 0.0, 0.0))
+    size.x * size.y * size.z
+  }))
+}
+
+// Once they're turned and moved, faces that coincided are a rounding error apart.
+test "notched blocks share what their parts do, however they're turned and wherever they are" (
+  first: Notched,
+  second: Notched,
+  degrees: [u8; 3],
+) {
+  [yaw, pitch, roll] = arrays.map(degrees, angle => F64(angle).to_radians())
+  turn = each(Quat.identity<F64>(), Quat.from_euler(:zyx, yaw, pitch, roll))
+  (apex, error) = each((vec3(0.0, 0.0, 0.0), 1e-10), (vec3(512_000.1, 7_250_000.2, -800.3), 1e-6))
+  [one, other] = [first, second].map(notched => {
+    notched.faces().map(face => face.map(corner => turn.rotate(corner) + apex))
+  }) else panic("there are two")
+
+  expect (shared_by(one, other, apex) - shared_by_blocks(first, second)).abs() < error
+}
+
+test "a triangle that's a line through the apex adds nothing" (degrees: [u8; 3]) {
+  [yaw, pitch, roll] = arrays.map(degrees, angle => F64(angle).to_radians())
+  turn = Quat.from_euler(:zyx, yaw, pitch, roll)
+  outline: List<(F64, F64)> = [(-1.3, 0), (0.7, 0), (1.7, 0), (1.7, 2), (-1.3, 2)]
+  faces = designer.prism(outline, 0.0, 2.0).map(face => face.map(corner => turn.rotate(corner)))
+  expect (shared_by(faces, cube(-9.0, 9.0), vec3(0.0, 0.0, 0.0)) - 12.0).abs() < 1e-10
+}
+
+test "a solid may be far longer or larger than the other" {
+  long = designer.block(vec3(-1e9, -1.0, -1.0), vec3(1e9, 1.0, 1.0))
+  expect (shared_by(long, cube(-2.0, 2.0), vec3(0.5, 0.0, 0.25)) - 16.0).abs() < 1e-5
+  expect (shared_by(cube(-1e9, 1e9), cube(-2.0, 2.0), vec3(0.5, 0.0, 0.25)) - 64.0).abs() < 1e-10
+}
