@@ -4,6 +4,8 @@
 // their backs to the point count as negative. That holds for any shape and any point, so the shared
 // volume is a sum over pairs of tetrahedra. Nothing asks whether a point is inside a solid, and so
 // faces may touch or coincide.
+import arrays
+import extra/space { Bounds }
 import ./solid { Triangle }
 import ./surface { Point }
 
@@ -11,8 +13,12 @@ import ./surface { Point }
 // each side, and `base.dot(point)` is under `limit`.
 data Cone { sides: [Point; 3], base: Point, limit: F64, sign: F64 }
 
-// The second solid is given a triangle at a time, so that it needn't fit in memory.
-pub type Overlap { apex: Point, cones: List<Cone>, total: F64 = 0.0 }
+// The second solid is given a triangle at a time, so that it needn't fit in memory. It's quickest
+// if most of them are next to the one before.
+pub type Overlap { apex: Point, cones: List<Cone>, batch: List<Triangle> = [], total: F64 = 0.0 }
+
+const batch_size = 1 << 17
+const branches = 4
 
 // Any apex gives the same answer but for rounding, which is least if it's near the solids.
 pub fn Overlap.new(first: [Triangle], apex: Point) -> Overlap {
@@ -20,11 +26,87 @@ pub fn Overlap.new(first: [Triangle], apex: Point) -> Overlap {
 }
 
 pub fn Overlap.add(edit self, triangle: Triangle) {
-  relative = triangle.relative_to(@apex)
-  for cone in @cones { @total += cone.volume_shared_with(relative) }
+  @batch.push(triangle.relative_to(@apex))
+  if @batch.size == batch_size {
+    @total += shared_volume(@cones, @batch)
+    @batch.clear()
+  }
 }
 
-pub fn Overlap.volume(take self) -> F64 { @total }
+pub fn Overlap.volume(self) -> F64 { @total + shared_volume(@cones, @batch) }
+
+// A box around the directions of some triangles, or around some nodes of the level below. `first`
+// is where those begin.
+data Node { box: Bounds<F64>, first: Size }
+
+// Finds the few triangles that each cone may meet, by a tree of boxes. The one in extra/space/bvh
+// is searched by another box, which would be far too wide for a long, thin cone.
+fn shared_volume(cones: [Cone], triangles: [Triangle]) -> F64 {
+  var leaves = nodes_over(triangles, directions_of)
+  leaves.sort_by_int(leaf => z_order(leaf.box.center()))
+
+  var levels: List<List<Node>> = [leaves]
+  while levels.last() is some(top) and top.size > branches {
+    levels.push(nodes_over(top, node => node.box))
+  }
+
+  cones.sum(cone => cone.volume_below(levels, 0, triangles))
+}
+
+fn nodes_over<T>(items: [T], box_of: fn(T) -> Bounds<F64>) -> List<Node> {
+  List.filled_by(items.size.ceil_div(branches), i => {
+    var box = Bounds.empty<F64>()
+    for item in items[i * branches..].first_items(branches) { box = box.union(box_of(item)) }
+    Node { box, first: i * branches }
+  })
+}
+
+fn directions_of(triangle: Triangle) -> Bounds<F64> {
+  Triangle { a: direction(triangle.a), b: direction(triangle.b), c: direction(triangle.c) }.bounds()
+}
+
+fn direction(point: Point) -> Point {
+  length = point.length()
+  if length > 0.0 { point * (1.0 / length) } else { point }
+}
+
+// Interleaves the bits of the three parts, so that directions that are close in this order are
+// close in space. It only affects the speed.
+fn z_order(direction: Point) -> Int {
+  [x, y, z] = arrays.map([direction.x, direction.y, direction.z], part => {
+    spread_bits[((part + 1.0) * 128.0).to_int_clamped(0, 255)]
+  })
+
+  x * 4 + y * 2 + z
+}
+
+const spread_bits: List<Int> = List.filled_by(256, byte => {
+  List.filled_by(8, bit => ((byte >> bit) & 1) << (3 * bit)).sum()
+})
+
+// Adds up what's shared under the nodes that begin at `first` in the last of these levels. If
+// there's no level, they're triangles.
+fn Cone.volume_below(self, levels: [List<Node>], first: Size, triangles: [Triangle]) -> F64 {
+  nodes = levels.last()
+    else return triangles[first..].first_items(branches).sum(each => @volume_shared_with(each))
+
+  var total = 0.0
+  for node in nodes[first..].first_items(branches) {
+    if @may_meet(node.box) {
+      total += @volume_below(levels[..levels.size - 1], node.first, triangles)
+    }
+  }
+
+  total
+}
+
+// Whether some of the box is in front of each side.
+fn Cone.may_meet(self, box: Bounds<F64>) -> Bool {
+  @sides.all(side => {
+    furthest = side.times(box.low).max(side.times(box.high))
+    furthest.x + furthest.y + furthest.z > 0.0
+  })
+}
 
 // Returns none if the triangle is edge on to the origin, but for rounding. There's then no volume,
 // and the sides could point anywhere.

@@ -58,3 +58,40 @@ test "a solid may be far longer or larger than the other" {
   expect (shared_by(long, cube(-2.0, 2.0), vec3(0.5, 0.0, 0.25)) - 16.0).abs() < 1e-5
   expect (shared_by(cube(-1e9, 1e9), cube(-2.0, 2.0), vec3(0.5, 0.0, 0.25)) - 64.0).abs() < 1e-10
 }
+
+fn ball(center: Point, radius: F64, slices: Int) -> List<Triangle> {
+  corners = List.filled_by(slices + 1, row => List.filled_by(slices, step => {
+    polar = space.direction_from_degrees(180.0 * F64(row) / F64(slices))
+    azimuth = space.direction_from_degrees(360.0 * F64(step) / F64(slices))
+    center + vec3(azimuth.x * polar.y, azimuth.y * polar.y, polar.x) * radius
+  }))
+
+  var triangles = List<Triangle>()
+  for row in 0..slices {
+    for step in 0..slices {
+      (above, below, next) = (corners[row], corners[row + 1], (step + 1) % slices)
+      triangles.push(Triangle { a: above[step], b: below[step], c: below[next] })
+      triangles.push(Triangle { a: above[step], b: below[next], c: above[next] })
+    }
+  }
+
+  triangles
+}
+
+test "the tree finds every pair that shares anything" (slices: [u8; 2], places: [i8; 4]) {
+  [x, y, z, w] = arrays.map(places, place => F64(place % 30) / 10.0)
+  cones = ball(vec3(x, y, 0.0), 2.0, 3 + Int(slices[0]) % 6).filter_map(cone_of)
+  triangles = ball(vec3(0.0, z, w), 2.5, 3 + Int(slices[1]) % 12)
+  every_pair = cones.sum(cone => triangles.sum(triangle => cone.volume_shared_with(triangle)))
+  expect (shared_volume(cones, triangles) - every_pair).abs() < 1e-10
+}
+
+test "a solid may fill a batch, or more than one" {
+  triangles = ball(vec3(0.0, 0.0, 0.0), 2.0, each(256, 258))
+  east = designer.block(vec3(0.0, -3.0, -3.0), vec3(3.0, 3.0, 3.0))
+  var overlap = Overlap.new(plan_of(east).triangles, vec3(0.1, 0.2, 0.3))
+  for triangle in triangles { overlap.add(triangle) }
+
+  expect triangles.size >= batch_size
+  expect (overlap.volume() - solid.volume_of(triangles) / 2.0).abs() < 1e-9
+}
