@@ -37,5 +37,5 @@ None.
 - Neither report can be one of the plans. That exits with 2.
 - A folder, a symbolic link or a pipe with a plan's name is skipped, and the log says so. Skipped plans are logged again for each scan.
 - A plan's 20 MB is 20,000,000 bytes. It may begin with a byte-order mark. A face can't count back with a negative number, or end in a comment.
-- A plan may be in several pieces, or have a hollow inside it. It's skipped if some pieces point in and others out.
+- A plan may be in several pieces, or have a hollow inside it. It's skipped if some pieces point in and others out, or if one is inside another and isn't a hollow.
 - A cubic centimeter is allowed for rounding. So a plan of just 1 m³ counts, and one that shares just half doesn't fit.

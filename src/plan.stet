@@ -1,6 +1,9 @@
 // Decodes a planned stope from an OBJ file. README.md gives the rules.
+import graph { UnionFind }
 import vectors { vec3 }
 import extra/space { Bounds }
+import extra/space/bvh
+import ./overlap { Overlap }
 import ./solid { Triangle }
 import ./surface { Point }
 
@@ -24,6 +27,8 @@ pub type Defect =
   | bad_face(line: Size)
   | open_edge(from: Size, to: Size)
   | repeated_edge(from: Size, to: Size)
+  | mixed_directions
+  | nested_pieces
   | too_small
   | too_large
 
@@ -34,6 +39,8 @@ pub Defect is Shown {
       :bad_face(line) => "the face on line {line} needs three or more numbers of earlier corners"
       :open_edge(from, to) => "it isn't closed, as no face goes back from corner {to} to {from}"
       :repeated_edge(from, to) => "it isn't closed, as two faces go from corner {from} to {to}"
+      :mixed_directions => "some of its pieces point in, and others out"
+      :nested_pieces => "one of its pieces is inside another, and isn't a hollow"
       :too_small => "it's under 1 m3"
       :too_large => "it's over 20 MB"
     }
@@ -45,16 +52,16 @@ data Mesh { corners: List<Point>, faces: List<[Size; 3]> }
 
 pub fn decode(bytes: [u8]) -> Plan fails Defect {
   Mesh { corners, faces } = parse(bytes)
-  check_is_closed(faces)
+  piece_of = pieces_if_closed(faces)
 
-  triangles = faces.map(([a, b, c]) => Triangle { a: corners[a], b: corners[b], c: corners[c] })
+  var triangles = faces.map(([a, b, c]) => Triangle { a: corners[a], b: corners[b], c: corners[c] })
   volume = solid.volume_of(triangles)
+  if volume < 0.0 { triangles = triangles.map(Triangle.reversed) }
+
+  check_pieces(triangles, piece_of)
   if volume.abs() < min_volume - rounding { fail :too_small }
-  Plan {
-    triangles: if volume > 0.0 { triangles } else { triangles.map(Triangle.reversed) },
-    volume: volume.abs(),
-    bounds: solid.bounds_of(triangles),
-  }
+  bounds = solid.bounds_of(triangles)
+  Plan { triangles, volume: volume.abs(), bounds }
 }
 
 fn parse(bytes: [u8]) -> Mesh fails Defect {
@@ -102,16 +109,63 @@ fn parse_face(words: [[u8]], firsts: [Size]) -> List<Size>? {
   fan
 }
 
-fn check_is_closed(faces: [[Size; 3]]) fails Defect {
-  var edges = Set<(Size, Size)>()
-  for [a, b, c] in faces {
+// Returns a number for each face, which is the same for those that are joined by their edges.
+fn pieces_if_closed(faces: [[Size; 3]]) -> List<Size> fails Defect {
+  var face_with = Map<(Size, Size), Size>()
+  for face, [a, b, c] in faces {
     for (from, to) in [(a, b), (b, c), (c, a)] {
-      if edges.has((from, to)) { fail :repeated_edge(from + 1, to + 1) }
-      edges.add((from, to))
+      if face_with.has((from, to)) { fail :repeated_edge(from + 1, to + 1) }
+      face_with[(from, to)] = face
     }
   }
 
-  for (from, to) in edges {
-    if not edges.has((to, from)) { fail :open_edge(from + 1, to + 1) }
+  var pieces = UnionFind.new()
+  for (from, to), face in face_with {
+    neighbor = face_with.get((to, from)) else fail :open_edge(from + 1, to + 1)
+    _ = pieces.union(face, neighbor)
   }
+
+  pieces.labels(faces.size)
+}
+
+// Its volume is negative if it points in, as a hollow does.
+data Piece { triangles: List<Triangle>, volume: F64, bounds: Bounds<F64> }
+
+// The edges only show that the faces of each piece agree. A piece that's the wrong way around would
+// count against the others, and one that's inside another would count twice.
+fn check_pieces(triangles: [Triangle], piece_of: [Size]) fails Defect {
+  var groups = Map<Size, List<Triangle>>()
+  for face, triangle in triangles { groups.get_or_insert(piece_of[face], []).push(triangle) }
+  pieces = groups
+    .map((_, group) => Piece {
+      triangles: group,
+      volume: solid.volume_of(group),
+      bounds: solid.bounds_of(group),
+    })
+    .filter(piece => piece.volume.abs() > rounding)
+
+  tree = bvh.new(pieces.map(piece => piece.bounds))
+  var near = List<Int>()
+  for piece in pieces {
+    tree.query_box(piece.bounds, edit near)
+    around = near.filter(other => pieces[other].encloses(piece)).sum(other => pieces[other].sign())
+
+    // How many times the space just inside this piece is counted.
+    count = around + piece.sign()
+    if count < 0 { fail :mixed_directions }
+    if count > 1 { fail :nested_pieces }
+  }
+}
+
+fn Piece.sign(self) -> Int {
+  if @volume > 0.0 { 1 } else { -1 }
+}
+
+fn Piece.encloses(self, inner: Piece) -> Bool {
+  if @volume.abs() <= inner.volume.abs() { return false }
+  if not @bounds.expand(0.001).contains_bounds(inner.bounds) { return false }
+
+  var overlap = Overlap.new(inner.triangles, inner.bounds.center())
+  for triangle in @triangles { overlap.add(triangle) }
+  overlap.volume().abs() > 0.999 * inner.volume.abs()
 }

@@ -1,4 +1,4 @@
-import ./designer { block, cube, file_of, inside_out, p_obj }
+import ./designer { Face, block, cube, file_of, inside_out, p_obj }
 
 fn with_last_face(face: Str) -> Text { p_obj.replace("f 4 1 5 8", face) }
 
@@ -51,6 +51,31 @@ test "each edge is used once in each direction" {
   // These meet along an edge, which is then used twice each way.
   beside = block(vec3(2.0, 2.0, 0.0), vec3(4.0, 4.0, 2.0))
   expect decode(file_of(cube(0.0, 2.0) + beside)) fails :repeated_edge(_, _)
+}
+
+fn in_either_direction(faces: [Face]) -> Text { file_of(each(copy faces, inside_out(faces))) }
+
+test "a plan may be in pieces, and have a hollow" {
+  large = cube(0.0, 6.0)
+  in_notch = designer.prism([(0, 0), (6, 0), (6, 2), (2, 2), (2, 6), (0, 6)], 0.0, 6.0)
+  cases: List<(List<Face>, F64)> = [
+    (large + cube(7.0, 9.0), 224.0),
+    (large + cube(6.0, 8.0), 224.0),
+    (large + block(vec3(6.0, 1.0, 1.0), vec3(8.0, 3.0, 3.0)), 224.0),
+    (in_notch + cube(3.0, 5.0), 128.0),
+    (large + inside_out(cube(1.0, 5.0)), 152.0),
+    (large + inside_out(cube(1.0, 5.0)) + cube(2.0, 4.0), 160.0),
+  ]
+
+  (faces, volume) = each(cases)
+  expect decode(in_either_direction(faces)).volume == volume
+}
+
+test "a piece can't point the other way, or be counted twice" {
+  large = cube(0.0, 6.0)
+  other = each(cube(7.0, 9.0), cube(6.0, 8.0), cube(7.0, 13.0))
+  expect decode(in_either_direction(large + inside_out(other))) fails :mixed_directions
+  expect decode(in_either_direction(large + cube(1.0, 5.0))) fails :nested_pieces
 }
 
 test "a plan may be just 1 m3 anywhere in the mine, but no smaller" {
