@@ -1,0 +1,84 @@
+// Finds the plan that a scan was blasted to, and how far the void strays from it.
+import parallel
+import system
+import extra/space { Bounds }
+import ./overlap { Overlap }
+import ./plan { Plan }
+import ./scan { Scan }
+import ./solid { Triangle }
+import ./surface { Surface }
+
+pub data PlanFile { name: Text, hash: Text, plan: Plan }
+
+// A plan's name and hash, and volumes in cubic meters. `volume` is the void's.
+pub data Fit { name: Text, hash: Text, planned: F64, volume: F64, overbreak: F64, underbreak: F64 }
+
+// A void, to compare with plans. `reach` is the box of its whole surface, which filled-in readings
+// may take past the box in the report.
+pub type Cavity { surface: Surface, volume: F64, reach: Bounds<F64> }
+
+// `volume` is the one that was measured for the report.
+pub fn Cavity.of(scan: Scan, volume: F64) -> Cavity {
+  surface = Surface.of(scan)
+  var reach = Bounds.empty<F64>()
+  surface.each_triangle((a, b, c, _) => { reach = reach.union(Triangle { a, b, c }.bounds()) })
+  Cavity { surface, volume, reach }
+}
+
+// A quick test that rules out most plans, since the solids can't share more than their boxes do.
+pub fn Cavity.may_fit(self, plan: Plan) -> Bool {
+  if not @reach.intersects(plan.bounds) { return false }
+  size = @reach.high.min(plan.bounds.high) - @reach.low.max(plan.bounds.low)
+  fits(size.x * size.y * size.z, plan.volume, @volume)
+}
+
+pub fn Cavity.best_fit(self, files: [PlanFile]) -> Fit? {
+  shared = parallel.map(files, file => @shared_with(file.plan))
+  best = try choose(files, shared, @volume)
+  fit_of(files[best], shared[best], @volume)
+}
+
+fn Cavity.shared_with(self, plan: Plan) -> F64 {
+  var overlap = Overlap.new(plan.triangles, @surface.scanner())
+  @surface.each_triangle((a, b, c, _) => overlap.add(Triangle { a, b, c }))
+  overlap.volume()
+}
+
+// Returns the position of the plan to take, given the volume that each shares with the void.
+fn choose(files: [PlanFile], shared: [F64], volume: F64) -> Size? {
+  var best: Size? = none
+  for i, file in files {
+    if not fits(shared[i], file.plan.volume, volume) { continue }
+    if best is some(at) and not is_better(shared[i], file.name, shared[at], files[at].name) {
+      continue
+    }
+
+    best = i
+  }
+
+  best
+}
+
+fn fits(shared: F64, planned: F64, volume: F64) -> Bool {
+  shared > min(planned, volume) / 2.0 + plan.rounding
+}
+
+fn is_better(shared: F64, name: Str, other_shared: F64, other_name: Str) -> Bool {
+  (liters, other_liters) = ((shared * 1000.0).round(), (other_shared * 1000.0).round())
+  if liters != other_liters { return liters > other_liters }
+  system.raw_name_bytes(name) < system.raw_name_bytes(other_name)
+}
+
+fn fit_of(file: PlanFile, shared: F64, volume: F64) -> Fit {
+  // Rounding can take it just past a volume that lies wholly inside the other.
+  planned = file.plan.volume
+  inside = min(shared, min(planned, volume))
+  Fit {
+    name: file.name,
+    hash: file.hash,
+    planned,
+    volume,
+    overbreak: volume - inside,
+    underbreak: planned - inside,
+  }
+}
