@@ -83,7 +83,7 @@ fn serve(intake: Intake, settle: Duration) -> u8 {
     }
   }
 
-  report.create_if_missing(intake.report)
+  report.create_if_missing(intake.report, :volumes)
 
   // A link that led nowhere at the first look may lead to something that has just been made.
   if layout_mistake(intake) is some(mistake) { return refuse(mistake) }

@@ -13,6 +13,9 @@ pub data PlanFile { name: Text, hash: Text, plan: Plan }
 // A plan's name and hash, and volumes in cubic meters. `volume` is the void's.
 pub data Fit { name: Text, hash: Text, planned: F64, volume: F64, overbreak: F64, underbreak: F64 }
 
+// Returns a volume as a percentage of the planned one.
+pub fn Fit.percent(self, part: F64) -> F64 { part / @planned * 100.0 }
+
 // A void, to compare with plans. `reach` is the box of its whole surface, which filled-in readings
 // may take past the box in the report.
 pub type Cavity { surface: Surface, volume: F64, reach: Bounds<F64> }

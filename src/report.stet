@@ -1,9 +1,11 @@
-// The report, a CSV file with a line for each scan.
+// The report, a CSV file with a line for each scan, and the overbreak report, which has one for
+// each scan and plan that were compared.
 import codec
 import csv
 import io
 import printf
 import sha256
+import ./overbreak { Fit }
 import ./void { Void }
 
 part report_lemmas
@@ -14,11 +16,24 @@ pub const heading = "file,volume_m3,"
   + "min_east_m,min_north_m,min_elevation_m,max_east_m,max_north_m,max_elevation_m,"
   + "sha256,{unseen_column}\n"
 
+pub const overbreak_heading = "file,plan,planned_m3,volume_m3,overbreak_m3,underbreak_m3,"
+  + "overbreak_percent,underbreak_percent,unseen_percent,sha256,plan_sha256\n"
+
+pub table Kind | first_line: Str   | title: LogLine {
+  volumes      | heading           | "the report"
+  overbreak    | overbreak_heading | "the overbreak report"
+}
+
 // A scan's line, without its newline. The scan is known by its hash alone, since its file may be
 // renamed while it's taken in, and a spreadsheet that saves the report rewrites the other cells.
-// `short_text` stops at the hash.
-pub type Line { hash: Text, text: Row, short_text: Row }
-  claim is_line_of(@text, @hash) and is_line_of(@short_text, @hash)
+// `short_text` stops at the hash. In the overbreak report, a line is known by its plan's hash too,
+// and has no shorter form.
+pub type Line { hash: Text, plan_hash: Text? = none, text: Row, short_text: Row }
+  claim is_about(@text, @hash, @plan_hash) and is_about(@short_text, @hash, @plan_hash)
+
+fn Line.kind(self) -> Kind {
+  if @plan_hash is none { :volumes } else { :overbreak }
+}
 
 type Row = Text where not it.has('\n'), not it.has('\r')
 
@@ -46,6 +61,18 @@ pub fn line_for(name: Str, contents: [u8], void: Void) -> Line {
   Line { hash, text: "{short_text},{void.unseen_percent.to_fixed(1)}", short_text }
 }
 
+pub fn overbreak_line_for(name: Str, contents: [u8], void: Void, fit: Fit) -> Line {
+  hash = codec.hex(sha256.sha256(contents))
+  volumes = [fit.planned, fit.volume, fit.overbreak, fit.underbreak].map(three_places)
+  percents = [fit.percent(fit.overbreak), fit.percent(fit.underbreak), void.unseen_percent].map(
+    percent => percent.to_fixed(1)
+  )
+
+  figures = "{volumes.join(",")},{percents.join(",")}"
+  text = "{name_cell(name)},{name_cell(fit.name)},{figures},{hash},{fit.hash}"
+  Line { hash, plan_hash: fit.hash, text, short_text: text }
+}
+
 // Only the name goes through the writer, which would put quotes around negative coordinates.
 fn name_cell(name: Str) -> Text {
   var writer = csv.Writer.for_people(',', line_ending: :lf)
@@ -60,25 +87,25 @@ fn three_places(number: F64) -> Text {
   if text == "-0.000" { "0.000" } else { text }
 }
 
-pub data NotText {}
+pub data NotText { kind: Kind }
 
 pub NotText is Shown {
   fn text(self) -> LogLine {
-    "a line can't be added to the report; save it as CSV in UTF-8"
+    "a line can't be added to {@kind.title}; save it as CSV in UTF-8"
   }
 }
 
 // Text in UTF-16 has zero bytes, and so has a workbook. A line that's added to either is lost.
-fn check_is_text(report: [u8]) {
-  if report.has(0) { fail NotText {} }
+fn check_is_text(report: [u8], kind: Kind) {
+  if report.has(0) { fail NotText { kind } }
 }
 
-pub fn create_if_missing(path: Path) {
+pub fn create_if_missing(path: Path, kind: Kind) {
   io.update(path, saved => {
-    claim if succeeds { result == (saved else heading.bytes) }
+    claim if succeeds { result == (saved else kind.first_line.bytes) }
 
-    check_is_text(saved else [])
-    copy (saved else heading.bytes)
+    check_is_text(saved else [], kind)
+    copy (saved else kind.first_line.bytes)
   })
 }
 
@@ -96,11 +123,12 @@ pub fn append(path: Path, line: Line) -> Bool {
     claim succeeds == not (saved else []).has(0)
     claim if succeeds { result.starts_with(saved else []) }
     claim if succeeds {
-      times_listed(result, line) == max(times_listed(or_heading(saved else []), line), 1)
+      times_listed(result, line)
+        == max(times_listed(or_heading(saved else [], line.kind()), line), 1)
     }
 
-    check_is_text(saved else [])
-    earlier = or_heading(saved else [])
+    check_is_text(saved else [], line.kind())
+    earlier = or_heading(saved else [], line.kind())
     updated = with_line(earlier, line)
     is_new = updated.size > earlier.size
     updated
@@ -109,8 +137,8 @@ pub fn append(path: Path, line: Line) -> Bool {
   is_new
 }
 
-fn or_heading(report: [u8]) -> [u8] {
-  if report.is_empty() { heading.bytes } else { report }
+fn or_heading(report: [u8], kind: Kind) -> [u8] {
+  if report.is_empty() { kind.first_line.bytes } else { report }
 }
 
 fn with_line(report: [u8], line: Line) -> List<u8> {
@@ -149,22 +177,46 @@ fn has_unseen_column(report: [u8]) -> Bool {
 }
 
 fn Line.is_repeat_of(self, row: [u8]) -> Bool {
-  claim result == is_line_of(row, @hash)
+  claim result == is_about(row, @hash, @plan_hash)
 
   proof line_has_hash(row, @hash)
   if not row.contains(@hash) { return false }
+  if @plan_hash is some(plan_hash) { return has_cell(row, @hash) and has_cell(row, plan_hash) }
   [",", ";", "\t"].any(separator => {
     row.contains("{separator}{@hash}") or row.contains("{separator}\"{@hash}")
   })
 }
 
-// How many of the report's lines are about the same scan as this one. Lines may end in LF, CR LF or
-// CR, and the last may be open. The code mustn't share these three definitions with the claims.
+// The whole cell has to match, since the second is a plan's name, which may begin with a hash.
+fn has_cell(row: [u8], hash: Str) -> Bool {
+  [",", ";", "\t"].any(separator => {
+    row.ends_with("{separator}{hash}")
+      or row.contains("{separator}{hash}{separator}")
+      or row.contains("{separator}\"{hash}\"")
+  })
+}
+
+// How many of the report's lines are about the same scan and plan as this one. Lines may end in LF,
+// CR LF or CR, and the last may be open. The code mustn't share these definitions with the claims.
 spec fn times_listed(report: [u8], line: Line) -> Int {
-  rows_of(report).count(row => is_line_of(row, line.hash))
+  rows_of(report).count(row => is_about(row, line.hash, line.plan_hash))
 }
 
 spec fn rows_of(report: [u8]) -> List<List<u8>> { report.split_where(byte => byte is 10 | 13) }
+
+spec fn is_about(row: [u8], hash: [u8], plan_hash: Text?) -> Bool {
+  plan = plan_hash else return is_line_of(row, hash)
+  is_later_cell(row, hash) and is_later_cell(row, plan)
+}
+
+// Whether a cell after the first is just the hash, in quotes or not.
+spec fn is_later_cell(row: [u8], hash: [u8]) -> Bool {
+  any separator in [",", ";", "\t"] {
+    row.ends_with(separator + hash)
+      or row.contains(separator + hash + separator)
+      or row.contains(separator + "\"" + hash + "\"")
+  }
+}
 
 // Whether a cell after the first begins with the hash, in quotes or not. The name plays no part.
 spec fn is_line_of(row: [u8], hash: [u8]) -> Bool {

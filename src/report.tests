@@ -197,3 +197,74 @@ test "a file that's named for another scan's hash doesn't pass for that scan" {
   saved = report.replace("\n", each(LineEnd.all).characters)
   expect with_line(saved, line).ends_with("\n{line.text}\n")
 }
+
+fn hash_of(contents: Str) -> Text { codec.hex(sha256.sha256(contents)) }
+
+fn compared(name: Str, scan: Str, plan_name: Str, plan: Str) -> Line {
+  fit = Fit {
+    name: plan_name,
+    hash: hash_of(plan),
+    planned: 20_000.0,
+    volume: stope.volume,
+    overbreak: 5000.1234,
+    underbreak: 1000.0,
+  }
+
+  overbreak_line_for(name, scan, stope, fit)
+}
+
+test "an overbreak line has the heading's columns" {
+  expect overbreak_heading
+    == "file,plan,planned_m3,volume_m3,overbreak_m3,underbreak_m3,"
+      + "overbreak_percent,underbreak_percent,unseen_percent,sha256,plan_sha256\n"
+
+  expect compared("=a", "1", "-p,2.obj", "2").text
+    == `"'=a","'-p,2.obj",20000.000,24000.123,5000.123,1000.000,25.0,5.0,20.7,`
+      + "{hash_of("1")},{hash_of("2")}"
+}
+
+test "no names can break an overbreak line or shift its columns" (name: Text, plan_name: Text) {
+  [cells] = csv.rows(compared(name, "1", plan_name, "2").text, ',') else panic("a line is one row")
+  expect cells.size == 11 and cells[2] == "20000.000"
+}
+
+test "an overbreak report that has gone gets its own heading again"
+    with Fs, Disk, FileInfo, FileControl = FakeDisk.new() {
+  line = compared("a", "1", "p.obj", "2")
+  expect append("over.csv", line) and not append("over.csv", line)
+  expect io.read_text("over.csv") == "{overbreak_heading}{line.text}\n"
+}
+
+type FewNumber = Int where 0 <= it < 3
+type PairStep = add(NameIndex, scan: FewNumber, plan: FewNumber) | save(Dialect)
+
+test "a scan and a plan get a line just if they haven't one together" (steps: List<PairStep>) {
+  var report = copy overbreak_heading.bytes, as_written = copy overbreak_heading.bytes
+  var seen = Set<(Int, Int)>()
+  for step in steps {
+    match step {
+      :add(index, scan, plan) => {
+        line = compared(names[index], "scan {scan}", "{names[9 - index]}.obj", "plan {plan}")
+        longer = with_line(report, line)
+        if seen.has((scan, plan)) {
+          expect longer == report
+        } else {
+          expect longer.size > report.size and longer.ends_with("\n{line.text}\n")
+          as_written.extend("{line.text}\n")
+        }
+
+        seen.add((scan, plan))
+        report = longer
+      }
+      :save(dialect) => report = dialect.save(as_written)
+    }
+  }
+}
+
+test "a plan that's named for a hash doesn't pass for another scan or plan" (dialect: Dialect) {
+  (scan, plan) = each(("2", "p"), ("1", "q"))
+  earlier = compared("a", "1", "{hash_of(if scan == "2" { scan } else { plan })}.obj", "p")
+  line = compared("b", scan, "p.obj", plan)
+  saved = dialect.save(with_line(overbreak_heading, earlier))
+  expect with_line(saved, line).ends_with("\n{line.text}\n")
+}

@@ -2,7 +2,7 @@
 part of report
 
 proof fn line_has_hash(row: [u8], hash: [u8]) {
-  claim if is_line_of(row, hash) { row.contains(hash) }
+  claim if is_line_of(row, hash) or is_later_cell(row, hash) { row.contains(hash) }
 }
 
 // `closed` is the report once its last line has a newline.
@@ -14,7 +14,7 @@ proof fn appending_adds_one_row(report: [u8], closed: [u8], line: Line, text: St
   earlier = closed[..closed.size - 1]
   prove closed == earlier + "\n" + []
   prove closed + text + "\n" == earlier + "\n" + (text + "\n" + [])
-  prove not is_line_of([], line.hash)
+  prove not is_about([], line.hash, line.plan_hash)
   prove rows_of([]) == [[]] and rows_of(text) == [text]
   rows_join(earlier, [])
   rows_join(earlier, text + "\n" + [])
