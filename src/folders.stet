@@ -25,7 +25,7 @@ fn files_in(folder: Path, is_held: Bool) -> List<Arrival> {
 }
 
 // Programs such as rsync give a file a name like this until it's complete.
-fn is_hidden(name: Str) -> Bool { name.starts_with(".") or name.ends_with("~") }
+pub fn is_hidden(name: Str) -> Bool { name.starts_with(".") or name.ends_with("~") }
 
 // So may a logger. But earlier versions took such files in, so a crash may have left one held.
 fn is_temporary(name: Str) -> Bool {

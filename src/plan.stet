@@ -31,6 +31,7 @@ pub type Defect =
   | nested_pieces
   | too_small
   | too_large
+  | not_a_file
 
 pub Defect is Shown {
   fn text(self) -> LogLine {
@@ -43,6 +44,7 @@ pub Defect is Shown {
       :nested_pieces => "one of its pieces is inside another, and isn't a hollow"
       :too_small => "it's under 1 m3"
       :too_large => "it's over 20 MB"
+      :not_a_file => "it isn't a regular file"
     }
   }
 }

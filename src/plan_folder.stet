@@ -1,0 +1,53 @@
+// The folder of planned stopes. It's read afresh for each scan, as a file's size and time don't
+// show whether it has been revised.
+import codec
+import io
+import sha256
+import ./folders
+import ./overbreak { PlanFile }
+import ./plan { Plan }
+
+// Returns the plans that `is_wanted` accepts, and logs why any file is skipped. It fails if one
+// can't be read, since that may be the one that fits best.
+pub fn read(folder: Path, is_wanted: fn(Plan) -> Bool) -> List<PlanFile> {
+  var files = List<PlanFile>()
+  for entry in entries(folder) {
+    file = read_one(folder, entry) catch plan.Defect(defect) {
+      Log.line("{entry.name}: {defect}; skipped as a plan")
+      continue
+    }
+
+    if is_wanted(file.plan) { files.push(file) }
+  }
+
+  files
+}
+
+// Whether this file is one of the plans, by any name.
+pub fn holds(folder: Path, file: Path) -> Bool {
+  entries(folder).any(entry => {
+    entry.stat.kind is :file and io.is_same_file("{folder}/{entry.name}", file)
+  })
+}
+
+fn entries(folder: Path) -> List<io.Entry> {
+  io.list(folder).filter(entry => {
+    entry.name.lower_ascii().ends_with(".obj") and not folders.is_hidden(entry.name)
+  })
+}
+
+fn read_one(folder: Path, entry: io.Entry) -> PlanFile {
+  if entry.stat.kind is not :file { fail plan.Defect.not_a_file }
+  contents = io.read(
+    "{folder}/{entry.name}",
+    plan.max_file_size,
+  ) catch io.Error { reason: :too_large, .. } {
+    fail plan.Defect.too_large
+  }
+
+  PlanFile {
+    name: entry.name,
+    hash: codec.hex(sha256.sha256(contents)),
+    plan: plan.decode(contents),
+  }
+}
