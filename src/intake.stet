@@ -1,14 +1,21 @@
 // Takes in one file: reports and archives it, rejects it, or leaves it for later.
 import io
 import ./folders { Arrival, Destination, Folders }
+import ./overbreak { Cavity, Fit }
+import ./plan_folder
 import ./report
-import ./scan { Defect }
+import ./scan { Defect, Scan }
 import ./void
 
-pub data Intake { folders: Folders, report: Path }
+pub data Intake { folders: Folders, report: Path, planning: Planning? = none }
+
+// The folder of plans, and the overbreak report.
+pub data Planning { plans: Path, overbreak: Path }
+
+pub type Comparison = not_asked | no_fit | fitted(Fit, has_new_line: Bool)
 
 pub type Outcome =
-  | archived(new_name: Text, volume: F64, unseen_percent: F64, has_new_line: Bool)
+  | archived(new_name: Text, volume: F64, unseen_percent: F64, has_new_line: Bool, Comparison)
   | rejected(new_name: Text, Defect)
   | in_use  // It's open for writing, or has changed since it was listed.
   | awaiting_trailer
@@ -38,7 +45,11 @@ pub fn Intake.take_in(self, arrival: Arrival, is_abandoned: Bool) -> Outcome {
       }
   }
 
-  claim before report.append(path, line) { path == @report and report.line_for returned line }
+  claim before report.append(path, line) {
+    (path == @report and report.line_for returned line)
+      or (path == @planning?.overbreak and report.overbreak_line_for returned line)
+  }
+
   claim if succeeds and result is :rejected(_, _) { report.append never called }
 
   // A file that decodes is never rejected, and no other is archived.
@@ -65,7 +76,7 @@ pub fn Intake.take_in(self, arrival: Arrival, is_abandoned: Bool) -> Outcome {
   // Unless a file call fails, a file only stays if it's in use or may be unfinished.
   claim if succeeds {
     match result {
-      :archived(new_name, _, _, _) =>
+      :archived(new_name, _, _, _, _) =>
         Folders.move_out(destination: :archive) returned some(new_name)
       :rejected(new_name, _) => Folders.move_out(destination: :rejects) returned some(new_name)
       :in_use => folders.is_at_rest returned false or folders.still_has returned false
@@ -87,8 +98,22 @@ pub fn Intake.take_in(self, arrival: Arrival, is_abandoned: Bool) -> Outcome {
 
   measured = void.measure(decoded)
   has_new_line = report.append(@report, report.line_for(arrival.name, contents, measured))
+  var comparison = Comparison.not_asked
+  if @planning is some(planning) {
+    comparison = :no_fit
+    if planning.best_fit(decoded, measured.volume) is some(fit) {
+      line = report.overbreak_line_for(arrival.name, contents, measured, fit)
+      comparison = :fitted(fit, report.append(planning.overbreak, line))
+    }
+  }
+
   new_name = @folders.move_out(arrival, :archive, contents) else return :in_use
-  :archived(new_name, measured.volume, measured.unseen_percent, has_new_line)
+  :archived(new_name, measured.volume, measured.unseen_percent, has_new_line, comparison)
+}
+
+fn Planning.best_fit(self, scan: Scan, volume: F64) -> Fit? {
+  cavity = Cavity.of(scan, volume)
+  cavity.best_fit(plan_folder.read(@plans, plan => cavity.may_fit(plan)))
 }
 
 spec fn was_read(path: Path, contents: [u8]) -> Bool {

@@ -1,4 +1,5 @@
 // cavity-intake --drop FOLDER --archive FOLDER --rejects FOLDER --report FILE [--settle DURATION]
+//   [--plans FOLDER --overbreak FILE]
 //
 // Runs until it's signaled. It exits with 2 if the options are wrong, and with 1 if it can't
 // start, or can't go on watching the drop folder.
@@ -7,7 +8,8 @@ import io
 import sockets
 import tasks
 import ./folders { Folders }
-import ./intake { Intake }
+import ./intake { Intake, Planning }
+import ./plan_folder
 import ./report
 import ./watcher
 
@@ -26,18 +28,25 @@ claim never uses files except [
 
 // Watches a folder for cavity scans, and reports each void's volume and bounding box.
 data Options {
-  drop: cli.File,       // where the logger writes its scans
-  archive: cli.File,    // where a scan goes once it's reported
-  rejects: cli.File,    // where a damaged file goes
-  report: cli.File,     // the CSV file that gets a line for each scan
-  settle: Settle = 1m,  // how long a file with no trailer may go unchanged before it's rejected
-}
+  drop: cli.File,        // where the logger writes its scans
+  archive: cli.File,     // where a scan goes once it's reported
+  rejects: cli.File,     // where a damaged file goes
+  report: cli.File,      // the CSV file that gets a line for each scan
+  settle: Settle = 1m,   // how long a file with no trailer may go unchanged before it's rejected
+  plans: cli.File?,      // where the planned stopes are, as .obj files
+  overbreak: cli.File?,  // the CSV file that gets a line for each scan that a plan fits
+} where (plans is none) == (overbreak is none), "--plans and --overbreak go together"
 
 Options is cli.Cli {
   drop as "--drop FOLDER"
   archive as "--archive FOLDER"
   rejects as "--rejects FOLDER"
   settle as "--settle DURATION"
+  plans as "--plans FOLDER"
+}
+
+fn Options.planning(self) -> Planning? {
+  Planning { plans: (try @plans).path(), overbreak: (try @overbreak).path() }
 }
 
 type Settle = Duration where it > 0s, "has to be above zero"
@@ -53,11 +62,24 @@ fn layout_mistake(intake: Intake) -> LogLine? {
   if io.is_within(archive, drop) { return "--archive can't be in the drop folder" }
   if io.is_within(rejects, drop) { return "--rejects can't be in the drop folder" }
   if io.is_within(intake.report, drop) { return "--report can't be in the drop folder" }
-  if io.is_within(archive, rejects) and io.is_within(rejects, archive) {
-    return "--archive and --rejects can't be the same folder"
+  if is_same_place(archive, rejects) { return "--archive and --rejects can't be the same folder" }
+
+  Planning { plans, overbreak } = try intake.planning
+  if io.is_within(plans, drop) { return "--plans can't be in the drop folder" }
+  if io.is_within(overbreak, drop) { return "--overbreak can't be in the drop folder" }
+  if is_same_place(overbreak, intake.report) or io.is_same_file(overbreak, intake.report) {
+    return "--overbreak and --report can't be the same file"
   }
 
+  // A line would change the plan. These also fail if the folder is missing.
+  if plan_folder.holds(plans, overbreak) { return "--overbreak can't be one of the plans" }
+  if plan_folder.holds(plans, intake.report) { return "--report can't be one of the plans" }
   none
+}
+
+// Neither has to exist yet.
+fn is_same_place(first: Path, second: Path) -> Bool {
+  io.is_within(first, second) and io.is_within(second, first)
 }
 
 fn refuse(mistake: LogLine) -> u8 { cli.report(cli.invalid("cavity-intake", mistake)) }
@@ -84,6 +106,7 @@ fn serve(intake: Intake, settle: Duration) -> u8 {
   }
 
   report.create_if_missing(intake.report, :volumes)
+  if intake.planning is some(planning) { report.create_if_missing(planning.overbreak, :overbreak) }
 
   // A link that led nowhere at the first look may lead to something that has just been made.
   if layout_mistake(intake) is some(mistake) { return refuse(mistake) }
@@ -101,6 +124,7 @@ fn main() -> u8 {
       rejects: options.rejects.path(),
     },
     report: options.report.path(),
+    planning: options.planning(),
   }
 
   (exit_code, received) = sockets.until_signal([:int, :term, :hup], grace, () => {

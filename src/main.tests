@@ -4,10 +4,12 @@ import file_details
 import io
 import sha256
 import sim
+import vectors { vec3 }
 import server/scenarios {
   HostProcess, main_host, power_loss, read_file, read_file_bytes, run_command, start_command, wait,
   write_file,
 }
+import ./designer { p_obj }
 import ./logger { echoless_file, octahedron_file }
 
 const arguments = "--drop drop --archive archive --rejects rejects --report report.csv"
@@ -531,5 +533,170 @@ test "two intakes can share a report and an archive" with scenarios {
     if second is none { return }
     wait(5s)
     expect volumes().sorted() == ["a 288.000", "a 36.000"] and names_in("archive") == "a a.2"
+  })
+}
+
+const with_plans = "{arguments} --plans plans --overbreak over.csv"
+const p_figures = "80.000,36.000,3.333,47.333,4.2,59.2,0.0"
+
+fn start_with_plans() -> HostProcess {
+  process = start_command(with_plans)
+  wait(200ms)
+  process
+}
+
+fn drop_small_scan(name: Str) {
+  write_file("drop/{name}", octahedron_file(3000))
+  wait(1s)
+}
+
+// The small scan's line in the overbreak report, given all that comes before the hashes.
+fn line_of(start: Str, plan: Str) -> Text {
+  hashes = [octahedron_file(3000), copy plan.bytes].map(bytes => codec.hex(sha256.sha256(bytes)))
+  "{start},{hashes.join(",")}\n"
+}
+
+fn compared() -> Text? {
+  (try read_file("over.csv")).strip_prefix(report.overbreak_heading)
+}
+
+test "a scan that a plan fits gets a line in both reports" with scenarios {
+  on_machine(() => {
+    write_file("plans/p.obj", p_obj)
+    intake = start_with_plans()
+    expect compared() == ""
+
+    drop_small_scan("a.cav")
+    expect compared() == line_of("a.cav,p.obj,{p_figures}", p_obj)
+    expect names_in("archive") == "a.cav" and read_file("plans/p.obj") == p_obj
+    expect intake.stderr().lines()[1..] == [
+      `"a.cav": 36.000 m3; 0.0% unseen; plan p.obj of 80.000 m3; `
+        + `3.333 m3 overbreak; 47.333 m3 underbreak; archived as a.cav`,
+    ]
+
+    write_file("other/a.cav", octahedron_file(3000))
+    _ = start_command("--drop other --archive archive --rejects rejects --report plain.csv")
+    wait(1s)
+    expect volumes() == ["a.cav 36.000"] and read_file("report.csv") == read_file("plain.csv")
+  })
+}
+
+test "overbreak is a share of the plan, so it may be over 100%" with scenarios {
+  on_machine(() => {
+    inner = designer.file_of(designer.block(vec3(0.5, -0.5, -1.0), vec3(1.5, 0.5, 1.0)))
+    write_file("plans/p.obj", inner)
+    _ = start_with_plans()
+    drop_small_scan("a.cav")
+    expect compared() == line_of("a.cav,p.obj,2.000,36.000,34.000,0.000,1700.0,0.0,0.0", inner)
+  })
+}
+
+test "a scan that no plan fits is archived, and can be dropped again for a late one"
+    with scenarios {
+  on_machine(() => {
+    beside = designer.block(vec3(2.0, -2.0, -2.0), vec3(6.0, 2.0, 3.0))
+    write_file("plans/n.obj", designer.file_of(beside))
+    intake = start_with_plans()
+    drop_small_scan("a.cav")
+    expect volumes() == ["a.cav 36.000"] and names_in("archive") == "a.cav" and compared() == ""
+    expect intake.stderr().lines()[1..]
+      == [`"a.cav": 36.000 m3; 0.0% unseen; no plan fits; archived as a.cav`]
+
+    for name in ["p.obj", "Q.OBJ"] { write_file("plans/{name}", p_obj) }
+    drop_small_scan("a.cav")
+    expect compared() == line_of("a.cav,Q.OBJ,{p_figures}", p_obj)
+    expect volumes() == ["a.cav 36.000"] and names_in("archive") == "a.cav a.cav.2"
+  })
+}
+
+test "a scan only gets another overbreak line for a revised plan" with scenarios {
+  on_machine(() => {
+    write_file("plans/p.obj", p_obj)
+    intake = start_with_plans()
+    drop_small_scan("a.cav")
+    saved = (read_file("over.csv") else "").replace(",", ";").replace("\n", "\r\n")
+    write_file("over.csv", saved)
+    drop_small_scan("b.cav")
+    expect read_file("over.csv") == saved
+    expect intake.stderr().ends_with("already in the overbreak report; archived as b.cav\n")
+
+    // The plan keeps its size and its time.
+    revised = p_obj.replace(" -2\n", " -3\n")
+    main_host()
+      .run_function(() => rewrite_in_place("plans/p.obj", revised) catch e { panic("{e}") })
+    drop_small_scan("c.cav")
+    expect read_file("over.csv")
+      == saved + line_of("c.cav,p.obj,96.000,36.000,2.667,62.667,2.8,65.3,0.0", revised)
+    expect volumes() == ["a.cav 36.000"] and names_in("archive") == "a.cav b.cav c.cav"
+  })
+}
+
+test "spoiled plans are skipped, and a damaged scan adds nothing to either report" with scenarios {
+  on_machine(() => {
+    write_file("plans/p.obj", p_obj)
+    write_file("plans/notes.txt", "v nan")
+    write_file("plans/a.obj", p_obj.replace("f 4 1 5 8", ""))
+    write_file("plans/b.obj", p_obj.replace("f 4 1 5 8", "f 8 5 1 4"))
+    write_file("plans/c.obj", p_obj.replace("f 4 1 5 8", "f 4 1 5 9"))
+    write_file("plans/d.obj", p_obj.replace("v 2 2 3", "v nan 2 3"))
+    intake = start_with_plans()
+    drop_small_scan("a.cav")
+    expect intake.stderr().lines()[1..5].map(line => line.trim_suffix("; skipped as a plan")) == [
+      `"a.obj": it isn't closed, as no face goes back from corner 4 to 1`,
+      `"b.obj": it isn't closed, as two faces go from corner 8 to 5`,
+      `"c.obj": the face on line 15 needs three or more numbers of earlier corners`,
+      `"d.obj": the corner on line 8 needs three numbers within a billion of zero`,
+    ]
+
+    write_file("drop/b.cav", miscounted_file())
+    wait(1s)
+    expect names_in("rejects") == "b.cav" and not intake.stderr().contains("notes.txt")
+    expect volumes() == ["a.cav 36.000"] and compared() == line_of("a.cav,p.obj,{p_figures}", p_obj)
+  })
+}
+
+test "options about plans that can't work are refused at the start" with scenarios {
+  on_machine(() => {
+    write_file("drop/a", octahedron_file(3000))
+    write_file("plans/p.obj", p_obj)
+    write_file("book", [0x50, 0x4b, 3, 4, 20, 0])
+    cases: List<(Str, Int, Str)> = [
+      ("--plans plans", 2, "go together"),
+      ("--overbreak f", 2, "go together"),
+      ("--plans drop --overbreak f", 2, "--plans can't be in"),
+      ("--plans drop/new --overbreak f", 2, "--plans can't be in"),
+      ("--plans plans --overbreak drop/f", 2, "--overbreak can't be in"),
+      ("--plans plans --overbreak ./report.csv", 2, "the same file"),
+      ("--plans plans --overbreak plans/p.obj", 2, "one of the plans"),
+      ("--plans typo --overbreak f", 1, "no such file"),
+      ("--plans book --overbreak f", 1, "folder"),
+      ("--plans plans --overbreak typo/f", 1, "no such file"),
+      ("--plans plans --overbreak book", 1, "the overbreak report; save it as CSV"),
+    ]
+
+    for (options, exit_code, message) in cases {
+      expect is_refused("{arguments} {options}", exit_code, message)
+    }
+
+    expect is_refused(with_plans.replace("report.csv", "plans/p.obj"), 2, "one of the plans")
+    expect names_in("drop") == "a" and read_file("plans/p.obj") == p_obj and read_file("f") is none
+  })
+}
+
+test "no link gets the overbreak report into the drop folder or onto the report" with scenarios {
+  on_machine(() => {
+    write_file("plans/p.obj", p_obj)
+    links: List<(Str, Path)> = [
+      ("over.csv", "drop/new"),
+      ("over.csv", "report.csv"),
+      ("report.csv", "over.csv"),
+    ]
+
+    (name, target) = each(links)
+    link(target, "./{name}")
+    if each(false, true) { write_file("{target.display()}", "") }
+    write_file("drop/a", octahedron_file(3000))
+    expect start_with_plans().wait_for_exit(1s) == 2
+    expect read_file_bytes("drop/a") == octahedron_file(3000)
   })
 }

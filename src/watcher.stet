@@ -5,7 +5,7 @@ import system
 import tasks
 import unix
 import ./folders { Arrival }
-import ./intake { Intake }
+import ./intake { Comparison, Intake }
 
 // Time passing sends no event, and nor does a write from another machine to a network share.
 const sweep_interval = 2s
@@ -85,10 +85,11 @@ fn Watcher.try_file(self, arrival: Arrival, unchanged_since: MonotonicTime) -> M
   }
 
   match outcome {
-    :archived(new_name, volume, unseen_percent, has_new_line) => {
+    :archived(new_name, volume, unseen_percent, has_new_line, comparison) => {
       (size, share) = (volume.to_fixed(3), unseen_percent.to_fixed(1))
       remark: LogLine = if has_new_line { "" } else { "already in the report; " }
-      Log.line("{arrival.name}: {size} m3; {share}% unseen; {remark}archived as {new_name}")
+      notes: LogLine = "{remark}{describe(comparison)}"
+      Log.line("{arrival.name}: {size} m3; {share}% unseen; {notes}archived as {new_name}")
       none
     }
     :rejected(new_name, defect) => {
@@ -100,5 +101,18 @@ fn Watcher.try_file(self, arrival: Arrival, unchanged_since: MonotonicTime) -> M
       abandoned_at
     }
     :in_use => now
+  }
+}
+
+fn describe(comparison: Comparison) -> LogLine {
+  match comparison {
+    :not_asked => ""
+    :no_fit => "no plan fits; "
+    :fitted(fit, has_new_line) => {
+      (over, under) = (fit.overbreak.to_fixed(3), fit.underbreak.to_fixed(3))
+      planned: LogLine = "plan {fit.name} of {fit.planned.to_fixed(3)} m3"
+      remark: LogLine = if has_new_line { "" } else { "already in the overbreak report; " }
+      "{planned}; {over} m3 overbreak; {under} m3 underbreak; {remark}"
+    }
   }
 }
