@@ -700,3 +700,86 @@ test "no link gets the overbreak report into the drop folder or onto the report"
     expect read_file_bytes("drop/a") == octahedron_file(3000)
   })
 }
+
+test "a scan waits while the overbreak report is in UTF-16" with scenarios {
+  on_machine(() => {
+    write_file("plans/p.obj", p_obj)
+    intake = start_with_plans()
+    saved = concat([[0xff, 0xfe], report.overbreak_heading.bytes.flat_map(byte => [byte, 0])])
+    write_file("over.csv", saved)
+    drop_small_scan("a.cav")
+    expect names_in("drop") == "a.cav" and read_file_bytes("over.csv") == saved
+    expect intake.stderr().contains("the overbreak report; save it as CSV in UTF-8")
+
+    write_file("over.csv", report.overbreak_heading)
+    wait(33s)
+    expect names_in("archive") == "a.cav" and volumes() == ["a.cav 36.000"]
+    expect compared() == line_of("a.cav,p.obj,{p_figures}", p_obj)
+  })
+}
+
+test "a scan waits while any plan or their folder can't be read" with scenarios {
+  on_machine(() => {
+    write_file("plans/p.obj", p_obj)
+    write_file("plans/far.obj", designer.file_of(designer.cube(50.0, 60.0)))
+    _ = start_with_plans()
+    paths: List<Path> = ["plans", "plans/p.obj", "plans/far.obj"]
+    path = each(paths)
+    set_mode(path, 0)
+    drop_small_scan("a.cav")
+    expect names_in("drop") == "a.cav" and compared() == ""
+
+    set_mode(path, 0o755)
+    wait(33s)
+    expect names_in("archive") == "a.cav" and volumes() == ["a.cav 36.000"]
+    expect compared() == line_of("a.cav,p.obj,{p_figures}", p_obj)
+  })
+}
+
+test "through a kill, a power failure or a failing disk, a scan gets one line in each report"
+    with scenarios {
+  scan = octahedron_file(3000)
+  files: List<(Str, [u8])> = [("drop/a", scan), ("plans/p.obj", p_obj.bytes)]
+  scenarios.run(main, autostart: false, files: files, () => {
+    simulate(() => {
+      intake = start_command(with_plans)
+      wait(1s)
+      intake.signal(:kill)
+    })
+
+    line = line_of("a,p.obj,{p_figures}", p_obj)
+    if not is_in_drop_folder("a", scan) { expect volumes() == ["a 36.000"] and compared() == line }
+
+    _ = start_with_plans()
+    wait(1s)
+    expect names_in("drop") == ""
+    power_loss()
+    expect volumes() == ["a 36.000"] and compared() == line
+  })
+}
+
+test "two intakes can share the plans and both reports, and be given the same scan" with scenarios {
+  on_machine(() => {
+    write_file("plans/p.obj", p_obj)
+    write_file("drop/a", octahedron_file(3000))
+    write_file("other/a", octahedron_file(3000))
+    write_file("other/0", octahedron_file(6000))
+    operation = each(1..=280)
+    (_, second) = sim.pause_at_file_operation(
+      operation,
+      1s,
+      () => start_with_plans(),
+      _ => {
+        _ = start_command(with_plans.replace("--drop drop", "--drop other"))
+        wait(500ms)
+      },
+    )
+
+    if operation == 280 { expect second is none }
+    if second is none { return }
+    wait(5s)
+    expect volumes().sorted() == ["0 288.000", "a 36.000"] and names_in("archive") == "0 a a.2"
+    expect (compared() else "").lines().map(line => line.split(',').list()[..4].join(" ")).sorted()
+      == ["0 p.obj 80.000 288.000", "a p.obj 80.000 36.000"]
+  })
+}
