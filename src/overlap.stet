@@ -11,7 +11,7 @@ import ./surface { Point }
 
 // The tetrahedron between the origin and a triangle. It's where `side.dot(point)` is positive for
 // each side, and `base.dot(point)` is under `limit`.
-data Cone { sides: [Point; 3], base: Point, limit: F64, sign: F64 }
+data Cone { sides: [Point; 3], base: Point, limit: F64, sign: F64, directions: Bounds<F64> }
 
 // The second solid is given a triangle at a time, so that it needn't fit in memory. It's quickest
 // if most of them are next to the one before.
@@ -40,7 +40,7 @@ pub fn Overlap.volume(self) -> F64 { @total + shared_volume(@cones, @batch) }
 data Node { box: Bounds<F64>, first: Size }
 
 // Finds the few triangles that each cone may meet, by a tree of boxes. The one in extra/space/bvh
-// is searched by another box, which would be far too wide for a long, thin cone.
+// is only searched by another box, which is far too wide for a long, thin cone.
 fn shared_volume(cones: [Cone], triangles: [Triangle]) -> F64 {
   var leaves = nodes_over(triangles, directions_of)
   leaves.sort_by_int(leaf => z_order(leaf.box.center()))
@@ -61,8 +61,12 @@ fn nodes_over<T>(items: [T], box_of: fn(T) -> Bounds<F64>) -> List<Node> {
   })
 }
 
+// Returns a box around the unit vectors that point at a triangle. Between those of its corners,
+// they bulge by at most a third of the square of the longest distance between them.
 fn directions_of(triangle: Triangle) -> Bounds<F64> {
-  Triangle { a: direction(triangle.a), b: direction(triangle.b), c: direction(triangle.c) }.bounds()
+  Triangle { a, b, c } = triangle
+  box = Triangle { a: direction(a), b: direction(b), c: direction(c) }.bounds()
+  box.expand(box.size().length_squared() / 3.0)
 }
 
 fn direction(point: Point) -> Point {
@@ -100,9 +104,9 @@ fn Cone.volume_below(self, levels: [List<Node>], first: Size, triangles: [Triang
   total
 }
 
-// Whether some of the box is in front of each side.
+// The cone's own box rules out most others, and its sides do the rest if it's long and thin.
 fn Cone.may_meet(self, box: Bounds<F64>) -> Bool {
-  @sides.all(side => {
+  @directions.intersects(box) and @sides.all(side => {
     furthest = side.times(box.low).max(side.times(box.high))
     furthest.x + furthest.y + furthest.z > 0.0
   })
@@ -117,7 +121,13 @@ fn cone_of(triangle: Triangle) -> Cone? {
 
   sign = if signed > 0.0 { 1.0 } else { -1.0 }
   sides = [a.cross(b) * sign, b.cross(c) * sign, c.cross(a) * sign]
-  Cone { sides, base: sides[0] + sides[1] + sides[2], limit: signed.abs(), sign }
+  Cone {
+    sides,
+    base: sides[0] + sides[1] + sides[2],
+    limit: signed.abs(),
+    sign,
+    directions: directions_of(triangle),
+  }
 }
 
 // Adds up the six terms of `a.dot(b.cross(c))`, whose size says how far it can be out.
