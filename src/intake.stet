@@ -27,9 +27,35 @@ pub fn Intake.take_in(self, arrival: Arrival, is_abandoned: Bool) -> Outcome {
   claim before Folders.move_out(_, moved, destination, _) {
     if destination is :archive {
       any report.line_for(name, _, _) returned line {
-        name == moved.name and report.append(line: line) returned _
+        name == moved.name and report.append(@report, line) returned _
       }
     }
+  }
+
+  // If there are plans, it has been compared with them too, and any fit's line has been saved.
+  claim before Folders.move_out(_, _, destination, _) {
+    if destination is :archive and @planning is some(planning) {
+      any Planning.best_fit(among, _, _) returned found {
+        identical(among, planning)
+          and (found is none or any report.overbreak_line_for(_, _, _, _) returned line {
+            report.append(planning.overbreak, line) returned _
+          })
+      }
+    }
+  }
+
+  // That line is about the same file as the report's, and the fit that was found for its scan.
+  claim before Planning.best_fit(_, compared, volume) {
+    any void.measure(of) returned measured { of == compared and volume == measured.volume }
+  }
+
+  claim before report.overbreak_line_for(name, contents, measured, fit) {
+    (any report.line_for(first_name, bytes, answer) returned _ {
+      first_name == name and bytes == contents and identical(answer, measured)
+    })
+      and (any Planning.best_fit(_, _, _) returned some(found) { identical(found, fit) })
+      and fit.volume == measured.volume
+      and overbreak.is_balanced(fit)
   }
 
   // Only a file whose trailer agrees gets a line, and a file that's rejected gets none. The line
@@ -112,6 +138,12 @@ pub fn Intake.take_in(self, arrival: Arrival, is_abandoned: Bool) -> Outcome {
 }
 
 fn Planning.best_fit(self, scan: Scan, volume: F64) -> Fit? {
+  proved require 0.0 <= volume <= 1e59
+  claim if succeeds and result is some(fit) { fit.volume == volume and overbreak.is_balanced(fit) }
+
+  // There's no answer unless the plans were read.
+  claim if succeeds { plan_folder.read(folder: @plans) returned _ }
+
   cavity = Cavity.of(scan, volume)
   cavity.best_fit(plan_folder.read(@plans, plan => cavity.may_fit(plan)))
 }

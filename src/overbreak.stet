@@ -7,6 +7,7 @@ import ./plan { Plan }
 import ./scan { Scan }
 import ./solid { Triangle }
 import ./surface { Surface }
+import ./void
 
 pub data PlanFile { name: Text, hash: Text, plan: Plan }
 
@@ -18,11 +19,21 @@ pub fn Fit.percent(self, part: F64) -> F64 { part / @planned * 100.0 }
 
 // A void, to compare with plans. `reach` is the box of its whole surface, which filled-in readings
 // may take past the box in the report.
-pub type Cavity { surface: Surface, volume: F64, reach: Bounds<F64> }
+pub type Cavity { surface: Surface, pub readonly volume: F64, reach: Bounds<F64> }
+  claim 0.0 <= @volume <= 1e59
 
 // `volume` is the one that was measured for the report.
 pub fn Cavity.of(scan: Scan, volume: F64) -> Cavity {
-  surface = Surface.of(scan)
+  proved require 0.0 <= volume <= 1e59
+  claim result.volume == volume
+
+  Cavity.within(Surface.of(scan), volume)
+}
+
+fn Cavity.within(take surface: Surface, volume: F64) -> Cavity {
+  proved require 0.0 <= volume <= 1e59
+  claim result.volume == volume
+
   var reach = Bounds.empty<F64>()
   surface.each_triangle((a, b, c, _) => { reach = reach.union(Triangle { a, b, c }.bounds()) })
   Cavity { surface, volume, reach }
@@ -36,6 +47,13 @@ pub fn Cavity.may_fit(self, plan: Plan) -> Bool {
 }
 
 pub fn Cavity.best_fit(self, files: [PlanFile]) -> Fit? {
+  claim if result is some(fit) { fit.volume == @volume and is_balanced(fit) }
+  claim if result is some(fit) {
+    any file in files {
+      fit.name == file.name and fit.hash == file.hash and fit.planned == file.plan.volume
+    }
+  }
+
   shared = parallel.map(files, file => @shared_with(file.plan))
   best = try choose(files, shared, @volume)
   fit_of(files[best], shared[best], @volume)
@@ -49,8 +67,13 @@ fn Cavity.shared_with(self, plan: Plan) -> F64 {
 
 // Returns the position of the plan to take, given the volume that each shares with the void.
 fn choose(files: [PlanFile], shared: [F64], volume: F64) -> Size? {
+  proved require shared.size == files.size
+  claim is_best_of(files.size, result, files, shared, volume)
+
   var best: Size? = none
   for i, file in files {
+    invariant is_best_of(i, best, files, shared, volume)
+
     if not fits(shared[i], file.plan.volume, volume) { continue }
     if best is some(at) and not is_better(shared[i], file.name, shared[at], files[at].name) {
       continue
@@ -73,6 +96,9 @@ fn is_better(shared: F64, name: Str, other_shared: F64, other_name: Str) -> Bool
 }
 
 fn fit_of(file: PlanFile, shared: F64, volume: F64) -> Fit {
+  proved require 0.0 <= volume <= 1e59, shared >= 0.0
+  claim is_balanced(result)
+
   // Rounding can take it just past a volume that lies wholly inside the other.
   planned = file.plan.volume
   inside = min(shared, min(planned, volume))
@@ -84,4 +110,40 @@ fn fit_of(file: PlanFile, shared: F64, volume: F64) -> Fit {
     overbreak: volume - inside,
     underbreak: planned - inside,
   }
+}
+
+// Neither figure is negative or more than the volume that it's part of, and they add up.
+pub spec fn is_balanced(fit: Fit) -> Bool {
+  0.0 <= fit.overbreak <= fit.volume
+    and 0.0 <= fit.underbreak <= fit.planned
+    and (fit.planned + fit.overbreak - fit.underbreak - fit.volume).abs()
+      <= 1e-14 * (fit.planned + fit.volume)
+}
+
+// The ticket's rule, for the first `count` of the files.
+spec fn is_best_of(count: Int, best: Size?, files: [PlanFile], shared: [F64], volume: F64) -> Bool {
+  if not (count <= files.size and count <= shared.size) { return false }
+  at = best else return every i in 0..count { not is_fit(shared[i], files[i].plan.volume, volume) }
+  at < count and is_fit(shared[at], files[at].plan.volume, volume) and every i in 0..count {
+    if is_fit(shared[i], files[i].plan.volume, volume) {
+      (shared[i] * 1000.0).round() < (shared[at] * 1000.0).round()
+        or ((shared[i] * 1000.0).round() == (shared[at] * 1000.0).round()
+          and system.raw_name_bytes(files[at].name) <= system.raw_name_bytes(files[i].name))
+    }
+  }
+}
+
+spec fn is_fit(shared: F64, planned: F64, volume: F64) -> Bool {
+  shared > min(planned, volume) / 2.0 + 0.000001
+}
+
+// Any of the rings may be rotated, and not a bit changes in which plans are kept or in the result.
+pub proof fn rotation_changes_no_fit(scan: Scan, rotated: Scan, steps: [Int], volume: F64) {
+  require rotated.header == scan.header, 0.0 <= volume <= 1e59
+  require rotated.rings.size == scan.rings.size, steps.size == scan.rings.size
+  require every i, ring in scan.rings { void.is_rotation(ring, rotated.rings[i], steps[i]) }
+
+  claim if Cavity.of(scan, volume) returns cavity { identical(Cavity.of(rotated, volume), cavity) }
+
+  void.rotation_changes_nothing(scan, rotated, steps)
 }

@@ -14,10 +14,14 @@ const min_volume = 1.0
 // In cubic meters. A volume that's this close to a limit counts as on it, since it was rounded.
 pub const rounding = 1e-6
 
+// The prover can't follow the sum, so this is checked as a plan is made. No file comes near the
+// top.
+type PlannedVolume = F64 where 0.999 <= it <= 1e59
+
 // The triangles point out, whichever way they did in the file.
 pub type Plan {
   pub readonly triangles: List<Triangle>,
-  pub readonly volume: F64,
+  pub readonly volume: PlannedVolume,
   pub readonly bounds: Bounds<F64>,
 }
 

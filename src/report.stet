@@ -38,7 +38,7 @@ fn Line.kind(self) -> Kind {
 type Row = Text where not it.has('\n'), not it.has('\r')
 
 pub fn line_for(name: Str, contents: [u8], void: Void) -> Line {
-  claim result.hash == codec.hex(sha256.sha256(contents))
+  claim result.hash == codec.hex(sha256.sha256(contents)) and result.plan_hash is none
 
   // These are the heading's columns.
   claim result.short_text
@@ -62,6 +62,20 @@ pub fn line_for(name: Str, contents: [u8], void: Void) -> Line {
 }
 
 pub fn overbreak_line_for(name: Str, contents: [u8], void: Void, fit: Fit) -> Line {
+  claim result.hash == codec.hex(sha256.sha256(contents)) and result.plan_hash == fit.hash
+  claim result.short_text == result.text
+  claim result.text
+    == name_cell(name)
+      + ",{name_cell(fit.name)}"
+      + ",{three_places(fit.planned)}"
+      + ",{three_places(fit.volume)}"
+      + ",{three_places(fit.overbreak)}"
+      + ",{three_places(fit.underbreak)}"
+      + ",{(fit.overbreak / fit.planned * 100.0).to_fixed(1)}"
+      + ",{(fit.underbreak / fit.planned * 100.0).to_fixed(1)}"
+      + ",{void.unseen_percent.to_fixed(1)}"
+      + ",{result.hash},{fit.hash}"
+
   hash = codec.hex(sha256.sha256(contents))
   volumes = [fit.planned, fit.volume, fit.overbreak, fit.underbreak].map(three_places)
   percents = [fit.percent(fit.overbreak), fit.percent(fit.underbreak), void.unseen_percent].map(

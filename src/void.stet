@@ -12,7 +12,7 @@ pub data Void { volume: F64, bounds: Bounds<F64>, unseen_percent: F64 }
 const min_area = 1.0
 
 pub fn measure(scan: Scan) -> Void {
-  claim result.volume >= 0.0 and result.volume.is_finite()
+  claim 0.0 <= result.volume <= 1e59
   claim 0.0 <= result.unseen_percent <= 100.0
   claim identical(result.bounds, Surface.of(scan).bounds())
 
@@ -22,7 +22,7 @@ pub fn measure(scan: Scan) -> Void {
 // The scanner sees all of the surface, so the tetrahedra between it and the triangles fill the void
 // and don't overlap.
 fn enclosed_by(surface: Surface) -> Void {
-  claim result.volume >= 0.0 and result.volume.is_finite()
+  claim 0.0 <= result.volume <= 1e59
   claim 0.0 <= result.unseen_percent <= 100.0
   claim identical(result.bounds, surface.bounds())
 
@@ -74,7 +74,7 @@ fn tetrahedron_volume(apex: Point, a: Point, b: Point, c: Point) -> F64 {
 }
 
 // Whether `rotated` is `ring`, begun some steps further around.
-spec fn is_rotation(ring: Ring, rotated: Ring, steps: Int) -> Bool {
+pub spec fn is_rotation(ring: Ring, rotated: Ring, steps: Int) -> Bool {
   0 <= steps < ring.readings.size
     and rotated.polar_angle == ring.polar_angle
     and rotated.start == (ring.start + steps) % ring.readings.size
