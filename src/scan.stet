@@ -155,7 +155,7 @@ fn decode_rings(bytes: [u8], readings_per_ring: u16) -> List<Ring> fails Defect 
   while not rest.is_empty() {
     // The rings so far are the bytes before `rest`, and only `rest` can still be at fault.
     invariant rest.size <= bytes.size and rest == bytes[bytes.size - rest.size..]
-    invariant are_rings_of(bytes[..bytes.size - rest.size], rings)
+    invariant are_rings_of(bytes[..bytes.size - rest.size], rings)  // This gives their values.
     invariant are_rings(bytes, ring_size, -1) == are_rings(rest, ring_size, last_angle(rings))
     invariant rings_with_echo(bytes, ring_size)
       == rings.count(each => each.has_echo()) + rings_with_echo(rest, ring_size)
