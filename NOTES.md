@@ -1,7 +1,7 @@
 # Notes
 
 ## Open questions
-None.
+- Should a plan's triangle with two corners at the same place be left out? Some exports have them, as where a four-cornered face narrows to a point. By the rule as written its edge is then used twice, so today the plan is skipped, and the log names the edge.
 
 ## Rules that must always hold
 1. A file whose trailer has the wrong length or ring count goes to the rejects folder, and adds nothing to the report.
