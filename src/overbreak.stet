@@ -60,8 +60,14 @@ pub fn Cavity.best_fit(self, files: [PlanFile]) -> Fit? {
 }
 
 fn Cavity.shared_with(self, plan: Plan) -> F64 {
-  var overlap = Overlap.new(plan.triangles, @surface.scanner())
-  @surface.each_triangle((a, b, c, _) => overlap.add(Triangle { a, b, c }))
+  scanner = @surface.scanner()
+  var overlap = Overlap.new(plan.triangles, scanner)
+  @surface.each_triangle((a, b, c, _) => {
+    // Rounding can turn a sliver's back to the scanner, and the void's volume counts it anyway.
+    is_turned = (a - scanner).dot((b - scanner).cross(c - scanner)) < 0.0
+    overlap.add(if is_turned { Triangle { a, b, c }.reversed() } else { Triangle { a, b, c } })
+  })
+
   overlap.volume()
 }
 

@@ -3,7 +3,7 @@ import vectors { vec3 }
 import ./designer { Face, Notched, block, cube, inside_out, plan_of }
 import ./logger { Sample, octahedron, octahedron_with, origin, ring_at }
 import ./ring { Ring }
-import ./scan { Header, Position }
+import ./scan { Header, Position, Tilt }
 import ./surface { Point }
 import ./surveyor { degrees, range_in_stope, survey }
 import ./void
@@ -171,6 +171,18 @@ test "a plan that holds all of a void has no overbreak, at any size or place" (s
   }
 
   expect -1e-12 * size.powi(3) <= shared <= cavity.volume + 1e-12 * size.powi(3)
+}
+
+test "a sliver that rounding has turned around counts as it does in the volume" {
+  position = Position { ..origin, north: 33_554_432_000 }
+  header = Header { readings_per_ring: 3, position, tilt: Tilt { yaw: 0, pitch: 0, roll: 1 } }
+  scan = Scan {
+    header,
+    rings: [ring_at(0, [1000, 0, 0]), ring_at(4, [1000, 0, 0]), ring_at(1800, [236, 4, 0])],
+  }
+
+  cavity = Cavity.of(scan, void.measure(scan).volume)
+  expect (cavity.shared_with(plan_of(cube(-1e9, 1e9))) - cavity.volume).abs() < 1e-15
 }
 
 test "starting the rings at another angle changes nothing" (sample: Sample, plans: [Notched; 2]) {
