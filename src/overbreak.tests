@@ -1,4 +1,3 @@
-import arrays
 import vectors { vec3 }
 import ./designer { Face, Notched, block, cube, inside_out, plan_of }
 import ./logger { Sample, octahedron, octahedron_with, origin, ring_at }
@@ -140,7 +139,11 @@ fn modeled_volume_above(scan: Scan, low: Point, high: Point, level: F64) -> F64 
 
 // Any shape of scan, at the origin and with readings of up to 8 m, so that it's a plan's size.
 fn near_the_plans(sample: Sample) -> Scan {
-  readings = arrays.map(sample.readings, row => arrays.map(row, range => range % 9 * 1000))
+  var readings = sample.readings
+  for edit row in readings {
+    for edit range in row { range = range % 9 * 1000 }
+  }
+
   Sample { ..sample, position: origin, readings }.to_scan()
 }
 

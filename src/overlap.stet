@@ -4,7 +4,6 @@
 // their backs to the point count as negative. That holds for any shape and any point, so the shared
 // volume is a sum over pairs of tetrahedra. Nothing asks whether a point is inside a solid, and so
 // faces may touch or coincide.
-import arrays
 import extra/space { Bounds }
 import ./solid { Triangle }
 import ./surface { Point }
@@ -77,12 +76,10 @@ fn direction(point: Point) -> Point {
 // Interleaves the bits of the three parts, so that directions that are close in this order are
 // close in space. It only affects the speed.
 fn z_order(direction: Point) -> Int {
-  [x, y, z] = arrays.map([direction.x, direction.y, direction.z], part => {
-    spread_bits[((part + 1.0) * 128.0).to_int_clamped(0, 255)]
-  })
-
-  x * 4 + y * 2 + z
+  spread(direction.x) * 4 + spread(direction.y) * 2 + spread(direction.z)
 }
+
+fn spread(part: F64) -> Int { spread_bits[((part + 1.0) * 128.0).to_int_clamped(0, 255)] }
 
 const spread_bits: List<Int> = List.filled_by(256, byte => {
   List.filled_by(8, bit => ((byte >> bit) & 1) << (3 * bit)).sum()

@@ -1,4 +1,3 @@
-import arrays
 import vectors { vec3 }
 import extra/space { Quat }
 import ./designer { Face, Notched, cube, plan_of }
@@ -29,14 +28,18 @@ fn shared_by_blocks(first: Notched, second: Notched) -> F64 {
   }))
 }
 
+fn turn_of(degrees: [u8; 3]) -> Quat<F64> {
+  radians = degrees.map(angle => F64(angle).to_radians())
+  Quat.from_euler(:zyx, radians[0], radians[1], radians[2])
+}
+
 // Once they're turned and moved, faces that coincided are a rounding error apart.
 test "notched blocks share what their parts do, however they're turned and wherever they are" (
   first: Notched,
   second: Notched,
   degrees: [u8; 3],
 ) {
-  [yaw, pitch, roll] = arrays.map(degrees, angle => F64(angle).to_radians())
-  turn = each(Quat.identity<F64>(), Quat.from_euler(:zyx, yaw, pitch, roll))
+  turn = each(Quat.identity<F64>(), turn_of(degrees))
   (apex, error) = each((vec3(0.0, 0.0, 0.0), 1e-10), (vec3(512_000.1, 7_250_000.2, -800.3), 1e-6))
   [one, other] = [first, second].map(notched => {
     notched.faces().map(face => face.map(corner => turn.rotate(corner) + apex))
@@ -46,8 +49,7 @@ test "notched blocks share what their parts do, however they're turned and where
 }
 
 test "a triangle that's a line through the apex adds nothing" (degrees: [u8; 3]) {
-  [yaw, pitch, roll] = arrays.map(degrees, angle => F64(angle).to_radians())
-  turn = Quat.from_euler(:zyx, yaw, pitch, roll)
+  turn = turn_of(degrees)
   outline: List<(F64, F64)> = [(-1.3, 0), (0.7, 0), (1.7, 0), (1.7, 2), (-1.3, 2)]
   faces = designer.prism(outline, 0.0, 2.0).map(face => face.map(corner => turn.rotate(corner)))
   expect (shared_by(faces, cube(-9.0, 9.0), vec3(0.0, 0.0, 0.0)) - 12.0).abs() < 1e-10
@@ -79,7 +81,7 @@ fn ball(center: Point, radius: F64, slices: Int) -> List<Triangle> {
 }
 
 test "the tree finds every pair that shares anything" (slices: [u8; 2], places: [i8; 4]) {
-  [x, y, z, w] = arrays.map(places, place => F64(place % 30) / 10.0)
+  [x, y, z, w] = places.map(place => F64(place % 30) / 10.0) else panic("there are four")
   cones = ball(vec3(x, y, 0.0), 2.0, 3 + Int(slices[0]) % 6).filter_map(cone_of)
   triangles = ball(vec3(0.0, z, w), 2.5, 3 + Int(slices[1]) % 12)
   every_pair = cones.sum(cone => triangles.sum(triangle => cone.volume_shared_with(triangle)))
