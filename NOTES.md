@@ -1,7 +1,7 @@
 # Notes
 
 ## Open questions
-- Should a plan's triangle with two corners at the same place be left out? Some exports have them, as where a four-cornered face narrows to a point. By the rule as written its edge is then used twice, so today the plan is skipped, and the log names the edge.
+None.
 
 ## Rules that must always hold
 1. A file whose trailer has the wrong length or ring count goes to the rejects folder, and adds nothing to the report.
@@ -9,7 +9,7 @@
 3. No scan is counted twice, and no file or report line is lost or overwritten.
 4. A scan that the logger is still writing is left alone.
 5. A volume is never negative.
-6. The volume, the box and `unseen_percent` don't depend on the angle at which a ring starts. Each reading stays at the angle at which it was taken.
+6. The volume, the box, `unseen_percent` and which echoes are strays don't depend on the angle at which a ring starts. Each reading stays at the angle at which it was taken.
 7. Encoding a decoded ring gives back the same bytes, zeros and all.
 8. A reading with no echo is never taken for rock at the scanner, and never widens the box.
 9. `unseen_percent` is always a number from 0 to 100.
@@ -17,6 +17,8 @@
 11. A scan that a plan fits has its line in both reports before it leaves the drop folder, and never a second for the same plan.
 12. Neither figure, nor the choice of plan, depends on the angle at which a ring starts.
 13. A plan is never changed, and the report's lines are the same with plans or without.
+14. With `--despike`, a scan gets the figures that it would get without it if each stray were a 0. Without it, no echo is left out.
+15. `--despike` never changes which folder a file goes to, or a byte of it.
 
 ## Other rules
 - Other programs' subfolders, symbolic links and pipes are ignored.
@@ -39,3 +41,6 @@
 - A plan's 20 MB is 20,000,000 bytes. It may begin with a byte-order mark. A face can't count back with a negative number, or end in a comment.
 - A plan may be in several pieces, or have a hollow inside it. It's skipped if some pieces point in and others out, or if one is inside another and isn't a hollow.
 - A cubic centimeter is allowed for rounding. So a plan of just 1 m³ counts, and one that shares just half doesn't fit.
+- A plan's triangle with two corners at the same place is left out before the plan is checked. One with three different corners in a line stays.
+- An echo's neighbors are found by going past the ring's end if need be, as rule 6 requires. So an echo only lacks two others on each side if its ring has fewer than five.
+- A scan keeps its first line in each report, whether or not `--despike` was on then. If it's dropped again, the log and any line for a new plan go by the option as it is now.
