@@ -23,6 +23,25 @@ pub const p_obj = """
 
   """
 
+// A block whose roof has narrowed to a ridge, so four of its triangles have collapsed.
+pub const wedge_obj = """
+  v -2 -2 -2
+  v 2 -2 -2
+  v 2 2 -2
+  v -2 2 -2
+  v -2 0 3
+  v 2 0 3
+  v 2 0 3
+  v -2 0 3
+  f 1 4 3 2
+  f 5 6 7 8
+  f 1 2 6 5
+  f 2 3 7 6
+  f 3 4 8 7
+  f 4 1 5 8
+
+  """
+
 // A face's corners, counterclockwise from outside.
 pub type Face = List<Point>
 

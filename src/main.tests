@@ -9,7 +9,7 @@ import server/scenarios {
   HostProcess, main_host, power_loss, read_file, read_file_bytes, run_command, start_command, wait,
   write_file,
 }
-import ./designer { p_obj }
+import ./designer { p_obj, wedge_obj }
 import ./logger { echoless_file, octahedron_file }
 
 const arguments = "--drop drop --archive archive --rejects rejects --report report.csv"
@@ -652,6 +652,18 @@ test "spoiled plans are skipped, and a damaged scan adds nothing to either repor
     wait(1s)
     expect names_in("rejects") == "b.cav" and not intake.stderr().contains("notes.txt")
     expect volumes() == ["a.cav 36.000"] and compared() == line_of("a.cav,p.obj,{p_figures}", p_obj)
+  })
+}
+
+test "a plan whose faces narrow to a ridge is used, so long as it's closed" with scenarios {
+  on_machine(() => {
+    write_file("plans/open.obj", wedge_obj.replace("f 4 1 5 8\n", ""))
+    write_file("plans/w.obj", wedge_obj)
+    intake = start_with_plans()
+    drop_small_scan("a.cav")
+    expect compared() == line_of("a.cav,w.obj,40.000,36.000,11.257,15.257,28.1,38.1,0.0", wedge_obj)
+    expect intake.stderr().lines()[1]
+      == `"open.obj": it isn't closed, as no face goes back from corner 4 to 1; skipped as a plan`
   })
 }
 

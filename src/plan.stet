@@ -84,11 +84,20 @@ fn parse(bytes: [u8]) -> Mesh fails Defect {
       corners.push(corner)
     } else if keyword == "f".bytes {
       fan = parse_face(words[1..], firsts) else fail :bad_face(index + 1)
-      for i in 2..fan.size { faces.push([fan[0], fan[i - 1], fan[i]]) }
+      for i in 2..fan.size {
+        face = [fan[0], fan[i - 1], fan[i]]
+        if not is_collapsed(face) { faces.push(face) }
+      }
     }
   }
 
   Mesh { corners, faces }
+}
+
+// Exports have these where a face narrows to a point. One bounds nothing, but uses its edge twice.
+fn is_collapsed(face: [Size; 3]) -> Bool {
+  [a, b, c] = face
+  a == b or b == c or c == a
 }
 
 fn parse_corner(words: [[u8]]) -> Point? {

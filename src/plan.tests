@@ -1,4 +1,4 @@
-import ./designer { Face, block, cube, file_of, inside_out, p_obj }
+import ./designer { Face, block, cube, file_of, inside_out, p_obj, wedge_obj }
 
 fn with_last_face(face: Str) -> Text { p_obj.replace("f 4 1 5 8", face) }
 
@@ -51,6 +51,23 @@ test "each edge is used once in each direction" {
   // These meet along an edge, which is then used twice each way.
   beside = block(vec3(2.0, 2.0, 0.0), vec3(4.0, 4.0, 2.0))
   expect decode(file_of(cube(0.0, 2.0) + beside)) fails :repeated_edge(_, _)
+}
+
+test "a triangle with two corners at the same place is left out" {
+  wedge = decode(wedge_obj)
+  expect wedge.volume == 40.0 and wedge.triangles.size == 8
+
+  // Corner 9 is at corner 1's place, and corner 10 is far outside the block.
+  face = each("f 1 1 2", "f 2 1 1", "f 1 2 1", "f 1 9 2", "f 1 1 1", "f 1 10 10", "f 1 2 9 3")
+  expect decode("{p_obj}v -2.0 -2 -2\nv 50 50 50\n{face}") == decode(p_obj)
+}
+
+test "a plan has to be closed without its collapsed triangles" {
+  expect decode(wedge_obj.replace("f 4 1 5 8", "")) fails :open_edge(1, 4)
+  expect decode("v 0 0 0\nv 5 5 5\nf 1 2 2") fails :too_small
+
+  // These corners are in a line, but at three places.
+  expect decode("{p_obj}v 0 -2 -2\nf 1 2 9") fails :repeated_edge(1, 2)
 }
 
 fn in_either_direction(faces: [Face]) -> Text { file_of(each(copy faces, inside_out(faces))) }
