@@ -5,17 +5,31 @@ import ./overbreak { Cavity, Fit }
 import ./plan_folder
 import ./report
 import ./scan { Defect, Scan }
+import ./strays
 import ./void
 
-pub data Intake { folders: Folders, report: Path, planning: Planning? = none }
+pub data Intake {
+  folders: Folders,
+  report: Path,
+  planning: Planning? = none,
+  should_despike: Bool = false,
+}
 
 // The folder of plans, and the overbreak report.
 pub data Planning { plans: Path, overbreak: Path }
 
 pub type Comparison = not_asked | no_fit | fitted(Fit, has_new_line: Bool)
 
+// `stray_count` is none if strays weren't looked for.
 pub type Outcome =
-  | archived(new_name: Text, volume: F64, unseen_percent: F64, has_new_line: Bool, Comparison)
+  | archived(
+    new_name: Text,
+    volume: F64,
+    unseen_percent: F64,
+    stray_count: Int?,
+    has_new_line: Bool,
+    Comparison,
+  )
   | rejected(new_name: Text, Defect)
   | in_use  // It's open for writing, or has changed since it was listed.
   | awaiting_trailer
@@ -102,7 +116,7 @@ pub fn Intake.take_in(self, arrival: Arrival, is_abandoned: Bool) -> Outcome {
   // Unless a file call fails, a file only stays if it's in use or may be unfinished.
   claim if succeeds {
     match result {
-      :archived(new_name, _, _, _, _) =>
+      :archived(new_name, _, _, _, _, _) =>
         Folders.move_out(destination: :archive) returned some(new_name)
       :rejected(new_name, _) => Folders.move_out(destination: :rejects) returned some(new_name)
       :in_use => folders.is_at_rest returned false or folders.still_has returned false
@@ -117,11 +131,12 @@ pub fn Intake.take_in(self, arrival: Arrival, is_abandoned: Bool) -> Outcome {
   if arrival.stat.size > scan.max_file_size { return @reject(arrival, :too_large, none) }
 
   contents = io.read(path, scan.max_file_size)
-  decoded = scan.decode(contents) catch defect {
+  var decoded = scan.decode(contents) catch defect {
     if defect is :no_trailer and not is_abandoned { return :awaiting_trailer }
     return @reject(arrival, defect, contents)
   }
 
+  stray_count: Int? = if @should_despike { strays.remove(edit decoded) } else { none }
   measured = void.measure(decoded)
   has_new_line = report.append(@report, report.line_for(arrival.name, contents, measured))
   var comparison = Comparison.not_asked
@@ -134,7 +149,9 @@ pub fn Intake.take_in(self, arrival: Arrival, is_abandoned: Bool) -> Outcome {
   }
 
   new_name = @folders.move_out(arrival, :archive, contents) else return :in_use
-  :archived(new_name, measured.volume, measured.unseen_percent, has_new_line, comparison)
+  :archived(
+    new_name, measured.volume, measured.unseen_percent, stray_count, has_new_line, comparison,
+  )
 }
 
 fn Planning.best_fit(self, scan: Scan, volume: F64) -> Fit? {

@@ -26,8 +26,8 @@ fn volumes() -> List<Text> {
 }
 
 test "each scan's line is written before its file moves" {
-  expect take_file("a", octahedron_file(3000)) == :archived("a", 36.0, 0.0, true, :not_asked)
-  expect take_file("b", octahedron_file(6000)) == :archived("b", 288.0, 0.0, true, :not_asked)
+  expect take_file("a", octahedron_file(3000)) == :archived("a", 36.0, 0.0, none, true, :not_asked)
+  expect take_file("b", octahedron_file(6000)) == :archived("b", 288.0, 0.0, none, true, :not_asked)
   expect volumes() == ["a 36.000", "b 288.000"]
   expect Fs.files["archive/a"] == octahedron_file(3000)
   expect Fs.files.keys().sorted() == ["archive/a", "archive/b", "report.csv"]
@@ -72,13 +72,14 @@ test "a scan stays in the drop folder if its line can't be written" {
 test "a scan that couldn't be moved isn't reported again" {
   FileControl.rename_new_in.answer_next(:failed(:denied))
   expect take_file("a", octahedron_file(3000)) fails io.Error { reason: :denied, .. }
-  expect take_again("a") == :archived("a", 36.0, 0.0, false, :not_asked)
+  expect take_again("a") == :archived("a", 36.0, 0.0, none, false, :not_asked)
   expect volumes() == ["a 36.000"]
 }
 
 test "two scans with one name are both reported and kept" {
-  expect take_file("a", octahedron_file(3000)) == :archived("a", 36.0, 0.0, true, :not_asked)
-  expect take_file("a", octahedron_file(6000)) == :archived("a.2", 288.0, 0.0, true, :not_asked)
+  expect take_file("a", octahedron_file(3000)) == :archived("a", 36.0, 0.0, none, true, :not_asked)
+  expect take_file("a", octahedron_file(6000))
+    == :archived("a.2", 288.0, 0.0, none, true, :not_asked)
   expect volumes() == ["a 36.000", "a 288.000"]
 }
 

@@ -1,5 +1,5 @@
 // cavity-intake --drop FOLDER --archive FOLDER --rejects FOLDER --report FILE [--settle DURATION]
-//   [--plans FOLDER --overbreak FILE]
+//   [--plans FOLDER --overbreak FILE] [--despike]
 //
 // Runs until it's signaled. It exits with 2 if the options are wrong, and with 1 if it can't
 // start, or can't go on watching the drop folder.
@@ -35,6 +35,7 @@ data Options {
   settle: Settle = 1m,   // how long a file with no trailer may go unchanged before it's rejected
   plans: cli.File?,      // where the planned stopes are, as .obj files
   overbreak: cli.File?,  // the CSV file that gets a line for each scan that a plan fits
+  despike: Bool,         // leave out stray readings from dust and glints
 } where (plans is none) == (overbreak is none), "--plans and --overbreak go together"
 
 Options is cli.Cli {
@@ -125,6 +126,7 @@ fn main() -> u8 {
     },
     report: options.report.path(),
     planning: options.planning(),
+    should_despike: options.despike,
   }
 
   (exit_code, received) = sockets.until_signal([:int, :term, :hup], grace, () => {

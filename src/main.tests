@@ -11,6 +11,8 @@ import server/scenarios {
 }
 import ./designer { p_obj, wedge_obj }
 import ./logger { echoless_file, octahedron_file }
+import ./scan { Header, Position, Scan }
+import ./surveyor
 
 const arguments = "--drop drop --archive archive --rejects rejects --report report.csv"
 
@@ -539,8 +541,8 @@ test "two intakes can share a report and an archive" with scenarios {
 const with_plans = "{arguments} --plans plans --overbreak over.csv"
 const p_figures = "80.000,36.000,3.333,47.333,4.2,59.2,0.0"
 
-fn start_with_plans() -> HostProcess {
-  process = start_command(with_plans)
+fn start_with_plans(options: Str = "") -> HostProcess {
+  process = start_command("{with_plans} {options}")
   wait(200ms)
   process
 }
@@ -659,7 +661,7 @@ test "a plan whose faces narrow to a ridge is used, so long as it's closed" with
   on_machine(() => {
     write_file("plans/open.obj", wedge_obj.replace("f 4 1 5 8\n", ""))
     write_file("plans/w.obj", wedge_obj)
-    intake = start_with_plans()
+    intake = start_with_plans(each("", "--despike"))
     drop_small_scan("a.cav")
     expect compared() == line_of("a.cav,w.obj,40.000,36.000,11.257,15.257,28.1,38.1,0.0", wedge_obj)
     expect intake.stderr().lines()[1]
@@ -793,5 +795,136 @@ test "two intakes can share the plans and both reports, and be given the same sc
     expect volumes().sorted() == ["0 288.000", "a 36.000"] and names_in("archive") == "0 a a.2"
     expect (compared() else "").lines().map(line => line.split(',').list()[..4].join(" ")).sorted()
       == ["0 p.obj 80.000 288.000", "a p.obj 80.000 36.000"]
+  })
+}
+
+// Returns the file of the ticket's small scan, with these of the readings in its middle ring
+// changed.
+fn small_scan_with(changes: [(Int, u32)], readings_per_ring: u16 = 12) -> List<u8> {
+  Scan { header, rings } = logger.octahedron(3000)
+  var changed = rings.map(ring => {
+    logger.ring_at(ring.polar_angle, List.filled(readings_per_ring, 3000))
+  })
+
+  for (at, range) in changes { changed[1].readings[at] = range }
+  logger.file_of(Header { ..header, readings_per_ring }, changed)
+}
+
+// The file of the stope of 24,000 m3. `changed` may give a range, by the polar angle and the step.
+fn stope_with(changed: fn(Int, Int) -> u32?) -> List<u8> {
+  Scan { header, rings } = surveyor.survey(surveyor.degrees(0, 180), surveyor.range_in_stope)
+  position = Position { east: 512_000_000, north: 7_250_000_000, elevation: -800_000 }
+  logger.file_of(Header { ..header, position }, rings.map(ring => {
+    readings = List.filled_by(360, i => changed(ring.polar_angle, i) else ring.readings[i])
+    logger.ring_at(ring.polar_angle, readings)
+  }))
+}
+
+// Takes in one scan. Returns its line in the log, and the box in the report.
+fn log_and_box(contents: [u8], options: Str = "--despike") -> (Text, Text) {
+  write_file("drop/a", contents)
+  intake = start_command("{arguments} {options}")
+  wait(1s)
+  expect read_file_bytes("archive/a") == contents
+
+  [heading, line] = (read_file("report.csv") else "").lines() else panic("there's one scan")
+  cells = line.split(',').list()
+  expect "{heading}\n" == report.heading and cells.size == 10
+  expect cells[8] == codec.hex(sha256.sha256(contents))
+
+  logged = intake.stderr().lines()[1].trim_prefix(`"a": `).trim_suffix("; archived as a")
+  expect logged.starts_with("{cells[1]} m3; {cells[9]}% unseen")
+  (logged, cells[2..8].join(","))
+}
+
+test "with --despike, a stray counts as no echo, and the log counts the strays" with scenarios {
+  cases: List<(List<(Int, u32)>, Str, Str)> = [
+    ([], "54.000 m3; 0.0% unseen; strays: 0", "-3.000"),
+    ([(6, 400)], "54.000 m3; 5.6% unseen; strays: 1", "-2.598"),
+    ([(6, 1499)], "54.000 m3; 5.6% unseen; strays: 1", "-2.598"),
+    ([(6, 6001)], "54.000 m3; 5.6% unseen; strays: 1", "-2.598"),
+    ([(6, 500_000)], "54.000 m3; 5.6% unseen; strays: 1", "-2.598"),
+    ([(6, 1500)], "49.500 m3; 0.0% unseen; strays: 0", "-2.598"),
+    ([(6, 6000)], "63.000 m3; 0.0% unseen; strays: 0", "-6.000"),
+    ([(5, 400), (6, 400)], "54.000 m3; 11.1% unseen; strays: 2", "-2.598"),
+    ([(5, 400), (6, 400), (7, 400)], "37.360 m3; 0.0% unseen; strays: 0", "-1.500"),
+    ([(4, 0), (5, 0), (7, 0), (8, 0)], "54.000 m3; 22.2% unseen; strays: 0", "-3.000"),
+    ([(4, 0), (5, 0), (6, 9000), (7, 0)], "54.000 m3; 22.2% unseen; strays: 1", "-1.500"),
+  ]
+
+  (changes, logged, west) = each(cases)
+  on_machine(() => {
+    expect log_and_box(small_scan_with(changes))
+      == (logged, "{west},-3.000,-3.000,3.000,3.000,3.000")
+  })
+}
+
+test "without --despike, dust is taken for rock" with scenarios {
+  on_machine(() => {
+    expect log_and_box(small_scan_with([(6, 400)]), "").0 == "46.200 m3; 0.0% unseen"
+  })
+}
+
+test "a ring of four readings has no strays" with scenarios {
+  on_machine(() => {
+    expect log_and_box(small_scan_with([(2, 400)], 4)).0 == "20.400 m3; 0.0% unseen; strays: 0"
+  })
+}
+
+test "a stope's own corners aren't strays, and glints don't widen its box" with scenarios {
+  has_glints = each(false, true)
+  contents = stope_with((polar_angle, step) => {
+    if has_glints and polar_angle == 900 and step is 90 | 180 { 500_000 } else { none }
+  })
+
+  on_machine(() => {
+    (logged, box) = log_and_box(contents)
+    expect logged == "23986.834 m3; 0.0% unseen; strays: {if has_glints { 2 } else { 0 }}"
+    expect box == "511990.000,7249992.000,-835.000,512020.000,7250012.000,-795.000"
+  })
+}
+
+test "with --despike, dust doesn't show as underbreak" with scenarios {
+  dusty = stope_with((_, step) => if step % 20 == 10 { 400 } else { none })
+  block = designer.block(vec3(511_992.0, 7_249_992.0, -835.0), vec3(512_022.0, 7_250_012.0, -795.0))
+  (option, logged, figures) = each(
+    ("--despike", "4.9% unseen; strays: 3258; plan", "23984.753,1595.052,1610.299,6.6,6.7,4.9"),
+    ("", "0.0% unseen; plan", "21587.836,1420.281,3832.445,5.9,16.0,0.0"),
+  )
+
+  on_machine(() => {
+    write_file("plans/p.obj", designer.file_of(block))
+    (line, _) = log_and_box(dusty, "--plans plans --overbreak over.csv {option}")
+    expect line.starts_with("{figures.cut(',').0} m3; {logged}")
+    cells = (compared() else "").split(',').list()
+    expect cells.size == 11 and cells[..9].join(",") == "a,p.obj,24000.000,{figures}"
+  })
+}
+
+test "--despike doesn't change where a file goes" with scenarios {
+  on_machine(() => {
+    // It needs both of its rings, and every echo in them is a stray.
+    rings = [600, 1200].map(angle => logger.ring_at(u16(angle), [1, 1, 9, 9, 1, 1, 9, 9]))
+    header = Header { ..logger.octahedron(1).header, readings_per_ring: 8 }
+    write_file("drop/a", logger.file_of(header, rings))
+    write_file("drop/b", miscounted_file())
+    write_file("drop/c", echoless_file())
+    intake = start_command("{arguments} --despike")
+    wait(1s)
+    expect (names_in("archive"), names_in("rejects")) == ("a", "b c")
+    expect intake.stderr().count("strays") == 1 and intake.stderr().contains("strays: 0;")
+  })
+}
+
+test "a scan that was reported without --despike keeps its line" with scenarios {
+  on_machine(() => {
+    write_file("drop/a", small_scan_with([(6, 400)]))
+    start_intake().signal(:kill)
+    write_file("drop/b", small_scan_with([(6, 400)]))
+    intake = start_command("{arguments} --despike")
+    wait(1s)
+    expect volumes() == ["a 46.200"]
+      and intake.stderr().lines()[1..]
+        == [`"b": 54.000 m3; 5.6% unseen; strays: 1; already in the report; archived as b`]
   })
 }

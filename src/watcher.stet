@@ -85,10 +85,11 @@ fn Watcher.try_file(self, arrival: Arrival, unchanged_since: MonotonicTime) -> M
   }
 
   match outcome {
-    :archived(new_name, volume, unseen_percent, has_new_line, comparison) => {
+    :archived(new_name, volume, unseen_percent, stray_count, has_new_line, comparison) => {
       (size, share) = (volume.to_fixed(3), unseen_percent.to_fixed(1))
+      strays: LogLine = if stray_count is some(count) { "strays: {count}; " } else { "" }
       remark: LogLine = if has_new_line { "" } else { "already in the report; " }
-      notes: LogLine = "{remark}{describe(comparison)}"
+      notes: LogLine = "{strays}{remark}{describe(comparison)}"
       Log.line("{arrival.name}: {size} m3; {share}% unseen; {notes}archived as {new_name}")
       none
     }
