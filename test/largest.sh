@@ -1,15 +1,17 @@
 #!/bin/sh
 # Runs the largest scan that the format allows through $PROGRAM, whole and with next to no echoes,
-# and a file that's far larger.
+# and a file that's far larger. Then it runs a dusty one with --despike.
 set -eu
 
-# sphere ECHOES: writes a scan in which only the first ECHOES readings of each ring have an echo.
+# sphere ECHOES [dusty]: writes a scan in which only the first ECHOES readings of each ring have an
+# echo. If it's dusty, one reading in twenty is 0.4 m.
 sphere() {
-  python3 - "$1" <<'END'
+  python3 - "$@" <<'END'
 import struct, sys
 out = sys.stdout.buffer
 out.write(struct.pack("<4sHH3q3i", b"CAVS", 1, 65535, 0, 0, 0, 0, 0, 0))
-readings = (struct.pack("<I", 10_000) * int(sys.argv[1])).ljust(4 * 65535, b"\0")
+ranges = [400 if sys.argv[2:] and i % 20 == 0 else 10_000 for i in range(int(sys.argv[1]))]
+readings = struct.pack(f"<{len(ranges)}I", *ranges).ljust(4 * 65535, b"\0")
 for polar in range(1801):
     out.write(struct.pack("<HH", polar, polar) + readings)
 out.write(struct.pack("<4sII", b"CEND", 472_121_400, 1801))
@@ -37,3 +39,18 @@ grep -q '^largest.cav,4188.787,-10.000,-10.000,-10.000,10.000,10.000,10.000,.*,0
 # Its echoes are all to the east and a little north, so the box doesn't go west or south.
 test -e archive/lossy.cav
 grep -q '^lossy.cav,4188.787,0.000,0.000,-10.000,9.963,0.998,10.000,.*,100.0$' report.csv
+
+kill $intake
+wait $intake || true
+rm archive/*
+sphere 65535 dusty > drop/dusty.cav
+"$PROGRAM" --drop drop --archive archive --rejects rejects --report report.csv --despike 2> log &
+intake=$!
+for _ in $(seq 1200); do
+  if grep -q 'archived as' log; then break; fi
+  sleep 0.1
+done
+
+# Each of the 1,801 rings has 3,277 strays.
+grep -q '; strays: 5901877; archived as dusty.cav$' log
+grep -q '^dusty.cav,4188.787,-10.000,-10.000,-10.000,10.000,10.000,10.000,.*,5.0$' report.csv
