@@ -73,7 +73,8 @@ pub fn Intake.take_in(self, arrival: Arrival, is_abandoned: Bool) -> Outcome {
   }
 
   // Only a file whose trailer agrees gets a line, and a file that's rejected gets none. The line
-  // has this file's name, and the hash and the measurements of the bytes that were read from it.
+  // has this file's name, and the hash and the measurements of the bytes that were read from it,
+  // with a 0 for each stray if that was asked for.
   claim before report.line_for(name, contents, measured) {
     name == arrival.name
       and was_read(@folders.path_of(arrival), contents)
@@ -81,7 +82,10 @@ pub fn Intake.take_in(self, arrival: Arrival, is_abandoned: Bool) -> Outcome {
         bytes == contents
           and scan.trailer_agrees(contents, decoded)
           and scan.is_read_from(contents, decoded)
-          and any void.measure(of) returned answer { of == decoded and identical(answer, measured) }
+          and any void.measure(of) returned answer {
+            identical(answer, measured)
+              and if @should_despike { strays.is_despiked(decoded, of) } else { of == decoded }
+          }
       }
   }
 
