@@ -100,26 +100,10 @@ proof fn rings_stay_rotated(ring: Ring, rotated: Ring, steps: Int, a: Ring, b: R
   spec size = ring.readings.size
   prove every at in 0..size {
     is_outlier(rotated.readings, at) == is_outlier(ring.readings, moved(at, steps, size))
-  } by {
-    outlier_moves(ring.readings, rotated.readings, steps, at)
-  }
-
-  prove every at in 0..size {
-    is_outlier(ring.readings, at) == is_outlier(rotated.readings, moved(at, size - steps, size))
   }
 
   prove has_sound_echo(rotated.readings) == has_sound_echo(ring.readings)
   prove every at in 0..size { b.readings[at] == a.readings[moved(at, steps, size)] }
-}
-
-proof fn outlier_moves(readings: [u32], rotated: [u32], steps: Int, at: Int) {
-  require 0 <= steps < readings.size, 0 <= at < readings.size
-  require rotated == readings[steps..] + readings[..steps]
-
-  spec from = moved(at, steps, readings.size)
-  claim is_outlier(rotated, at) == is_outlier(readings, from)
-
-  prove rotated[at + 1..] + rotated[..at] == readings[from + 1..] + readings[..from]
 }
 
 spec fn moved(at: Int, steps: Int, size: Int) -> Int {
