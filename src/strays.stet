@@ -15,6 +15,8 @@ pub fn remove(edit scan: Scan) -> Int {
   claim result == echoes_in(old scan) - echoes_in(scan)
 
   before = echo_count(scan)
+
+  // allow(slow-guard): It runs once for a scan, and stops at each ring's first echo.
   scan = Scan { header: scan.header, rings: scan.rings.map(despiked) }
   before - echo_count(scan)
 }
