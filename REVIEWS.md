@@ -51,3 +51,66 @@ In a scratch copy, all 119 claims still proved with each of these slips. README.
 - The overbreak line takes the first plan in the list, and not the one that was chosen.
 - The chosen plan is dropped for any void over 100 m³, so the scan is archived with no overbreak line.
 - The scan's first ring is left out before the box and the volume are worked out.
+
+## 2027-01-07, a second look, at 0f6f3ef
+The code hasn't changed since the review above, so its two bugs still stand.
+
+### Bugs
+**1. A half-copied plan that's in several pieces is used as if it were whole.** This plan has two blocks, one after the other, and the scan arrives when 16 of its 28 lines have been copied:
+
+    python3 test/make_plan.py 11 > whole.obj
+    python3 test/make_plan.py -20 |
+      awk '$1 == "f" { for (i = 2; i <= NF; i++) $i += 8 } 1' >> whole.obj
+    exec 3> plans/p.obj; head -n 16 whole.obj >&3
+    python3 test/make_scan.py > drop/a.cav
+
+- Right: no line from this plan yet. README.md says that "a plan that's only partly copied when a scan arrives is skipped". The whole plan gives 48000.000 planned and 800.076 overbreak.
+- Seen: `a.cav,p.obj,24000.000,23987.726,8795.857,8808.131,36.6,36.7,0.0`, with no warning, though the plan was still open for writing. The line stays for good. Dropping the scan again adds the right one below it, under the same two names.
+- The cut needn't fall just between the pieces. A 1.1 MB plan in two pieces was cut at each multiple of 16 KiB, and 4 of those 67 files got a line.
+
+**2. On a disk like NFS, a scan that takes the name of one that's leaving is lost.** This was seen on a simulated share, and needs a logger that reuses a name at just that moment. NFS refuses a rename that mustn't replace anything (`stet doc io.rename_new`), so the intake was run with that refusal and a 2 ms round trip:
+
+    strace -f -o /dev/null -e inject=renameat2:error=EINVAL \
+      -e inject=linkat:delay_exit=2000 tmp/main --drop drop …
+
+Write one scan as drop/a.part, and another as drop/a.cav. As soon as drop/.cavity-intake/a.cav exists, rename a.part to a.cav.
+
+- Right: both are reported and archived. NOTES.md's rule 3 says that no file is lost, and README.md that such a scan is "still reported" and that no file is removed. Neither rules out a share.
+- Seen: the second scan is deleted, with no line and nothing in the log. Twenty such pairs left 20 files and 20 lines. All 40 were kept with the refusal but no delay, and with an ordinary rename that was delayed as long.
+- On such a disk, a kill at that moment also leaves two copies in the archive, with one line. README.md says that only of a power failure.
+
+**3. One plan with thousands of small hollows makes every scan take minutes,** even a scan of another stope. It takes an unusual plan, so this is the least of the three. The scan is test/make_scan.py's, and the plan is `test/make_plan.py 0 200` followed by the output of:
+
+    for k in range(HOLLOWS):
+        x, y, z = 511991 + k % 25, 7249993 + k // 25 % 16, -834 + k // 400
+        for a, b, c in (0, 0, 0), (.5, 0, 0), (0, .5, 0), (0, 0, .5): print("v", x + a, y + b, z + c)
+        for f in (1, 2, 3), (1, 4, 2), (1, 3, 4), (2, 4, 3): print("f", *(240002 + 4 * k + i for i in f))
+
+| Hollows | Plan | Time |
+|-|-|-|
+| 0 | 17.1 MB | 1.2 s |
+| 100 | 17.1 MB | 3.6 s |
+| 2,000 | 17.4 MB | 64 s |
+| 8,000 | 18.6 MB | 215 s |
+
+- Right: a few seconds. NOTES.md allows hollows, and README.md gives 2 s for such a scan against a plan of 20 MB.
+- Seen: the times above, with the right planned volumes. With 2,000 hollows, a scan that's 500 m higher, which no plan fits, still takes 60 s. A plan of 5.7 MB with 5,000 hollows takes 70 s.
+
+### For the owner to decide
+Each of these follows the rules as they're written, and could still hurt a user. The scan is the first of the ticket's case 6.
+- **Should rings that are missing from the file count as unseen?** Without its rings from 61 to 149 degrees, the scan gives 16607.972 m³, which is 31% low, with 0.0 unseen. With those rings there but all 0, it gives the same volume and 54.0 unseen.
+- **Should a revised plan win over the one that it replaces?** Keep a plan that matches the void, and beside it add a revision that's 4 m narrower. The old one shares more, so the line has 0.245 overbreak, and not about 3,200. A revision that lies inside the old plan never shares more.
+- **Should the log say when a second plan fits?** If the void is two stopes that were mined side by side, just as planned, the smaller counts as the other's overbreak: 11193.164 m³, or 87.4%.
+- **Should a tiny plan fit a large void?** If the stope's own plan is missing, a slot of 120 m³ inside it gets the line, with 19889.0% overbreak.
+- **Should a title above the report's heading turn off `unseen_percent`?** New lines then stop at the hash, and nothing says so.
+- **Should one failure to list the drop folder end the intake?** A single simulated stale handle, as a share may give, makes it exit with 1. Scans then wait until it's restarted.
+
+### Tried, with nothing wrong
+- About 2,400 random tilted scans against blocks, with the scanner on or a millimeter from a face, an edge or a corner. The volume, whether the plan fits, and both figures for the 276 that fit agree with a separate model. The only differences were from rounding, a billion meters from the origin.
+- SIGTERM at 14 moments around a comparison with eight plans, and then a restart. Both reports always came out the same.
+- Two intakes that share both reports and the archive through symbolic links, with 1,200 files of 900 scans.
+- A report with another owner, an ACL, a byte-order mark or 200,000 lines, and one that's a pipe. A name that's taken 19,999 times in the archive. Files of 100 GB as a scan and as a plan.
+- Standard error closed or full, `nohup`, the longest `--settle`, and a logger that reopens its file for every 16 bytes without blocking.
+- A file or a link in place of `.cavity-intake`, an archive that moves to another disk, and simulated failures to sync, lock and watch.
+
+Not tried: a real power failure, a real network share or running as another user. The issue left out the check on what's called proved.
