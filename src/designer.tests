@@ -76,6 +76,16 @@ pub fn block(low: Point, high: Point) -> List<Face> {
   prism([(low.x, low.y), (high.x, low.y), (high.x, high.y), (low.x, high.y)], low.z, high.z)
 }
 
+// Cuts each four-sided face into `cells` by `cells`. Their sides have to come out exact.
+pub fn cut(faces: [Face], cells: Int) -> List<Face> {
+  faces.flat_map(face => List.filled_by(cells * cells, cell => {
+    (along, across) = ((face[1] - face[0]) / F64(cells), (face[3] - face[0]) / F64(cells))
+    corner = face[0] + along * F64(cell / cells) + across * F64(cell % cells)
+    square: Face = [corner, corner + along, corner + along + across, corner + across]
+    square
+  }))
+}
+
 pub fn cube(low: F64, high: F64) -> List<Face> {
   block(vec3(low, low, low), vec3(high, high, high))
 }

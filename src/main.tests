@@ -9,7 +9,7 @@ import server/scenarios {
   HostProcess, main_host, power_loss, read_file, read_file_bytes, run_command, start_command, wait,
   write_file,
 }
-import ./designer { p_obj, wedge_obj }
+import ./designer { Face, block, cut, inside_out, p_obj, wedge_obj }
 import ./logger { echoless_file, octahedron_file }
 import ./scan { Header, Position, Scan }
 import ./surveyor
@@ -820,6 +820,11 @@ fn stope_with(changed: fn(Int, Int) -> u32?) -> List<u8> {
   }))
 }
 
+fn whole_stope() -> List<u8> { stope_with((_, _) => none) }
+
+// It's 2 m east of where the stope broke.
+const stope_plan = block(vec3(511_992.0, 7_249_992.0, -835.0), vec3(512_022.0, 7_250_012.0, -795.0))
+
 // Takes in one scan. Returns its line in the log, and the box in the report.
 fn log_and_box(contents: [u8], options: Str = "--despike") -> (Text, Text) {
   write_file("drop/a", contents)
@@ -886,14 +891,13 @@ test "a stope's own corners aren't strays, and glints don't widen its box" with 
 
 test "with --despike, dust doesn't show as underbreak" with scenarios {
   dusty = stope_with((_, step) => if step % 20 == 10 { 400 } else { none })
-  block = designer.block(vec3(511_992.0, 7_249_992.0, -835.0), vec3(512_022.0, 7_250_012.0, -795.0))
   (option, logged, figures) = each(
     ("--despike", "4.9% unseen; strays: 3258; plan", "23984.753,1595.052,1610.299,6.6,6.7,4.9"),
     ("", "0.0% unseen; plan", "21587.836,1420.281,3832.445,5.9,16.0,0.0"),
   )
 
   on_machine(() => {
-    write_file("plans/p.obj", designer.file_of(block))
+    write_file("plans/p.obj", designer.file_of(stope_plan))
     (line, _) = log_and_box(dusty, "--plans plans --overbreak over.csv {option}")
     expect line.starts_with("{figures.cut(',').0} m3; {logged}")
     cells = (compared() else "").split(',').list()
@@ -927,4 +931,86 @@ test "a scan that was reported without --despike keeps its line" with scenarios 
       and intake.stderr().lines()[1..]
         == [`"b": 54.000 m3; 5.6% unseen; strays: 1; already in the report; archived as b`]
   })
+}
+
+// Returns the plan, its volume, the overbreak and the underbreak from each overbreak line.
+fn comparisons() -> List<Text> {
+  (compared() else "").lines().map(line => {
+    cells = line.split(',').list()
+    [cells[1], cells[2], cells[4], cells[5]].join(" ")
+  })
+}
+
+// Takes in the stope's scan, and returns the log.
+fn compare_stope_with(plans: [(Str, List<Face>)]) -> Text {
+  for (name, faces) in plans { write_file("plans/{name}", designer.file_of(faces)) }
+  write_file("drop/a", whole_stope())
+  intake = start_with_plans()
+  wait(1s)
+  expect volumes() == ["a 23986.834"] and names_in("archive") == "a"
+  intake.stderr()
+}
+
+fn expect_used(faces: [Face], figures: Str) {
+  _ = compare_stope_with([("p.obj", copy faces)])
+  expect comparisons() == ["p.obj {figures}"]
+}
+
+fn expect_skipped(faces: [Face], overlapping: Str) {
+  log = compare_stope_with([("p.obj", copy faces)])
+  expect comparisons().is_empty()
+  expect log.lines()[1..] == [
+    "\"p.obj\": two of its {overlapping} share more than 1 m3; skipped as a plan",
+    `"a": 23986.834 m3; 0.0% unseen; no plan fits; archived as a`,
+  ]
+}
+
+fn moved(faces: [Face], east: F64, north: F64, up: F64) -> List<Face> {
+  faces.map(face => face.map(corner => corner + vec3(east, north, up)))
+}
+
+test "a plan that holds the stope twice is skipped" with scenarios {
+  faces = each(
+    stope_plan + cut(stope_plan, 2),
+    cut(stope_plan, 2) + cut(stope_plan, 5),
+    stope_plan + moved(stope_plan, 0.1, 0.1, 0.1),
+  )
+
+  on_machine(() => expect_skipped(faces, "solid pieces"))
+}
+
+fn with_drift_to(east: F64) -> List<Face> {
+  stope_plan + block(vec3(511_980.0, 7_250_000.0, -830.0), vec3(east, 7_250_005.0, -825.0))
+}
+
+test "a drift may touch the stope, or share up to 1 m3 with it" with scenarios {
+  (east, figures) = each(
+    (511_992.0, "24300.000 1546.961 1860.128"),
+    (511_992.02, "24300.500 1546.461 1860.128"),
+    (511_992.04, "24301.000 1545.961 1860.128"),
+  )
+
+  on_machine(() => expect_used(with_drift_to(east), figures))
+}
+
+test "a plan with a drift that runs further into the stope is skipped" with scenarios {
+  faces = with_drift_to(each(511_992.0401, 511_992.08, 512_010.0))
+  on_machine(() => expect_skipped(faces, "solid pieces"))
+}
+
+const hollow =
+  inside_out(block(vec3(512_002.0, 7_250_002.0, -820.0), vec3(512_006.0, 7_250_006.0, -810.0)))
+
+test "a plan may have a hollow, and a solid piece inside that" with scenarios {
+  inner = block(vec3(512_003.0, 7_250_003.0, -818.0), vec3(512_005.0, 7_250_005.0, -812.0))
+  (faces, figures) = each(
+    (stope_plan + hollow, "23840.000 1756.961 1610.127"),
+    (stope_plan + hollow + inner, "23864.000 1732.961 1610.127"),
+  )
+
+  on_machine(() => expect_used(faces, figures))
+}
+
+test "a plan whose hollows overlap is skipped" with scenarios {
+  on_machine(() => expect_skipped(stope_plan + hollow + moved(hollow, 2.0, 0.0, 0.0), "hollows"))
 }
