@@ -1,5 +1,6 @@
 // Plays the design software, for the other tests.
 import vectors { vec3 }
+import extra/space { Quat }
 import ./plan { Plan }
 import ./surface { Point }
 
@@ -90,7 +91,21 @@ pub fn cube(low: F64, high: F64) -> List<Face> {
   block(vec3(low, low, low), vec3(high, high, high))
 }
 
+pub fn turn_of(degrees: [u8; 3]) -> Quat<F64> {
+  radians = degrees.map(angle => F64(angle).to_radians())
+  Quat.from_euler(:zyx, radians[0], radians[1], radians[2])
+}
+
 pub fn plan_of(faces: [Face]) -> Plan { plan.decode(file_of(faces)) }
+
+// A plain model of the volume that two shapes share. Each is blocks that don't overlap, given by
+// their low and high corners.
+pub fn shared_by_blocks(first: [(Point, Point)], second: [(Point, Point)]) -> F64 {
+  first.sum(((low, high)) => second.sum(((other_low, other_high)) => {
+    size = (high.min(other_high) - low.max(other_low)).max(vec3(0.0, 0.0, 0.0))
+    size.x * size.y * size.z
+  }))
+}
 
 type Step = Int where -3 <= it <= 3
 type Length = Int where 1 <= it <= 4

@@ -1,6 +1,6 @@
 import vectors { vec3 }
 import extra/space { Quat }
-import ./designer { Face, Notched, cube, plan_of }
+import ./designer { Face, Notched, cube, plan_of, shared_by_blocks, turn_of }
 
 fn shared_by(first: [Face], second: [Face], apex: Point) -> F64 {
   var overlap = Overlap.new(plan_of(first).triangles, apex)
@@ -21,18 +21,6 @@ test "two cubes, from inside, outside, a face, an edge or a corner" {
   }
 }
 
-fn shared_by_blocks(first: Notched, second: Notched) -> F64 {
-  first.blocks().sum(((low, high)) => second.blocks().sum(((other_low, other_high)) => {
-    size = (high.min(other_high) - low.max(other_low)).max(vec3(0.0, 0.0, 0.0))
-    size.x * size.y * size.z
-  }))
-}
-
-fn turn_of(degrees: [u8; 3]) -> Quat<F64> {
-  radians = degrees.map(angle => F64(angle).to_radians())
-  Quat.from_euler(:zyx, radians[0], radians[1], radians[2])
-}
-
 // Once they're turned and moved, faces that coincided are a rounding error apart.
 test "notched blocks share what their parts do, however they're turned and wherever they are" (
   first: Notched,
@@ -45,7 +33,8 @@ test "notched blocks share what their parts do, however they're turned and where
     notched.faces().map(face => face.map(corner => turn.rotate(corner) + apex))
   }) else panic("there are two")
 
-  expect (shared_by(one, other, apex) - shared_by_blocks(first, second)).abs() < error
+  expected = shared_by_blocks(first.blocks(), second.blocks())
+  expect (shared_by(one, other, apex) - expected).abs() < error
 }
 
 test "a triangle that's a line through the apex adds nothing" (degrees: [u8; 3]) {

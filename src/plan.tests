@@ -1,4 +1,6 @@
-import ./designer { Face, block, cube, file_of, inside_out, p_obj, wedge_obj }
+import ./designer {
+  Face, Notched, block, cube, file_of, inside_out, p_obj, shared_by_blocks, turn_of, wedge_obj,
+}
 
 fn with_last_face(face: Str) -> Text { p_obj.replace("f 4 1 5 8", face) }
 
@@ -93,6 +95,89 @@ test "a piece can't point the other way, or be counted twice" {
   other = each(cube(7.0, 9.0), cube(6.0, 8.0), cube(7.0, 13.0))
   expect decode(in_either_direction(large + inside_out(other))) fails :mixed_directions
   expect decode(in_either_direction(large + cube(1.0, 5.0))) fails :nested_pieces
+}
+
+fn is_used(faces: [Face]) -> Bool {
+  (decode(in_either_direction(faces)).volume > 0.0) catch _ { false }
+}
+
+fn at_level(level: Int, faces: [Face]) -> List<Face> {
+  if level % 2 == 0 { faces } else { inside_out(faces) }
+}
+
+// Each of these cubes is inside the one before, and every other one is a hollow.
+fn nest(depth: Int) -> List<Face> {
+  var faces = List<Face>()
+  for level in 0..depth {
+    faces += at_level(level, cube(2.0 * F64(level), 70.0 - 2.0 * F64(level)))
+  }
+
+  faces
+}
+
+test "at any depth, a piece may reach out of the one around it by 1 m3 and no more" {
+  depth = each(2..=5)
+  expect is_used(nest(depth + 1))
+
+  // A side of 2,500 m2 reaches past the innermost cube's wall.
+  (wall, (meters, is_allowed)) =
+    (2.0 * F64(depth - 1), each((0.0, true), (0.0003, true), (0.0005, false)))
+  inner = block(vec3(wall - meters, 10.0, 10.0), vec3(60.0, 60.0, 60.0))
+  expect is_used(nest(depth) + at_level(depth, inner)) == is_allowed
+}
+
+// Generated values for a solid piece, which may have a hollow just under its skin.
+data Drawn { notched: Notched, has_hollow: Bool }
+
+fn Drawn.hollows(self) -> List<(Point, Point)> {
+  (low, high) = @notched.blocks()[0]
+  skin = vec3(0.125, 0.125, 0.125)
+  if @has_hollow { [(low + skin, high - skin)] } else { [] }
+}
+
+fn Drawn.faces(self) -> List<Face> {
+  @notched.faces() + @hollows().flat_map(((low, high)) => inside_out(block(low, high)))
+}
+
+fn Drawn.solid_shared_with(self, other: Drawn) -> F64 {
+  (outside, other_outside) = (@notched.blocks(), other.notched.blocks())
+  shared_by_blocks(outside, other_outside)
+    - shared_by_blocks(outside, other.hollows())
+    - shared_by_blocks(@hollows(), other_outside)
+    + shared_by_blocks(@hollows(), other.hollows())
+}
+
+fn Drawn.lies_in(self, shape: [(Point, Point)]) -> Bool {
+  shared_by_blocks(@notched.blocks(), shape)
+    == shared_by_blocks(@notched.blocks(), @notched.blocks())
+}
+
+fn Drawn.clashes_with(self, other: Drawn) -> Bool {
+  if @lies_in(other.hollows()) or other.lies_in(@hollows()) { return false }
+  @lies_in(other.notched.blocks())
+    or other.lies_in(@notched.blocks())
+    or @solid_shared_with(other) > 1.0
+    or shared_by_blocks(@hollows(), other.hollows()) > 1.0
+}
+
+test "a plan is used just if no two pieces clash, however it's turned and wherever it is" (
+  drawn: [Drawn; 3],
+  degrees: [u8; 3],
+) {
+  pieces = drawn[..each(2, 3)]
+  (turn, place) = (turn_of(each([0; 3], degrees)), vec3(512_000.1, 7_250_000.2, -800.3))
+  faces = pieces.flat_map(Drawn.faces).map(face => face.map(corner => turn.rotate(corner) + place))
+  has_plan = (decode(in_either_direction(faces)).volume > 0.0) catch defect {
+    if defect is :repeated_edge(_, _) { return }  // Two pieces have an edge in common.
+    false
+  }
+
+  var has_clash = false
+  for i, piece in pieces {
+    has_clash = has_clash or pieces[..i].any(other => piece.clashes_with(other))
+  }
+
+  expect has_plan == not has_clash
 }
 
 test "a plan may be just 1 m3 anywhere in the mine, but no smaller" {
