@@ -19,6 +19,7 @@ None.
 13. A plan is never changed, and the report's lines are the same with plans or without.
 14. With `--despike`, a scan gets the figures that it would get without it if each stray were a 0. Without it, no echo is left out.
 15. `--despike` never changes which folder a file goes to, or a byte of it.
+16. No line comes from a plan with two solid pieces that share over 1 m³.
 
 ## Other rules
 - Other programs' subfolders, symbolic links and pipes are ignored.
@@ -39,8 +40,8 @@ None.
 - Neither report can be one of the plans. That exits with 2.
 - A folder, a symbolic link or a pipe with a plan's name is skipped, and the log says so. Skipped plans are logged again for each scan.
 - A plan's 20 MB is 20,000,000 bytes. It may begin with a byte-order mark. A face can't count back with a negative number, or end in a comment.
-- A plan may be in several pieces, or have a hollow inside it. It's skipped if some pieces point in and others out, or if one is inside another and isn't a hollow.
-- A cubic centimeter is allowed for rounding. So a plan of just 1 m³ counts, and one that shares just half doesn't fit.
+- A plan may be in several pieces, or have a hollow inside it. It's skipped if some pieces point in and others out, or if one is inside another and isn't a hollow, however small it is. A hollow belongs to the smallest solid piece around it.
+- A cubic centimeter is allowed for rounding. So a plan of just 1 m³ counts, two pieces may share just 1 m³, and a plan that shares just half doesn't fit.
 - A plan's triangle with two corners at the same place is left out before the plan is checked. One with three different corners in a line stays.
 - An echo's neighbors are found by going past the ring's end if need be, as rule 6 requires. So an echo only lacks two others on each side if its ring has fewer than five.
 - A scan keeps its first line in each report, whether or not `--despike` was on then. If it's dropped again, the log and any line for a new plan go by the option as it is now.

@@ -41,9 +41,7 @@ fn Cavity.within(take surface: Surface, volume: F64) -> Cavity {
 
 // A quick test that rules out most plans, since the solids can't share more than their boxes do.
 pub fn Cavity.may_fit(self, plan: Plan) -> Bool {
-  if not @reach.intersects(plan.bounds) { return false }
-  size = @reach.high.min(plan.bounds.high) - @reach.low.max(plan.bounds.low)
-  fits(size.x * size.y * size.z, plan.volume, @volume)
+  fits(solid.volume_in_both(@reach, plan.bounds), plan.volume, @volume)
 }
 
 pub fn Cavity.best_fit(self, files: [PlanFile]) -> Fit? {

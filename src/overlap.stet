@@ -34,13 +34,31 @@ pub fn Overlap.add(edit self, triangle: Triangle) {
 
 pub fn Overlap.volume(self) -> F64 { @total + shared_volume(@cones, @batch) }
 
+// A solid that's kept whole, to be compared with many others. Each of those only costs about as
+// much as its own triangles.
+pub type Index { apex: Point, triangles: List<Triangle>, levels: List<List<Node>> }
+
+pub fn Index.new(solid: [Triangle], apex: Point) -> Index {
+  triangles = solid.map(triangle => triangle.relative_to(apex))
+  Index { apex, levels: levels_over(triangles), triangles }
+}
+
+pub fn Index.volume_shared_with(self, other: [Triangle]) -> F64 {
+  Overlap.new(other, @apex).cones.sum(cone => cone.volume_below(@levels, 0, @triangles))
+}
+
 // A box around the directions of some triangles, or around some nodes of the level below. `first`
 // is where those begin.
 data Node { box: Bounds<F64>, first: Size }
 
-// Finds the few triangles that each cone may meet, by a tree of boxes. The one in extra/space/bvh
-// is only searched by another box, which is far too wide for a long, thin cone.
 fn shared_volume(cones: [Cone], triangles: [Triangle]) -> F64 {
+  levels = levels_over(triangles)
+  cones.sum(cone => cone.volume_below(levels, 0, triangles))
+}
+
+// A tree of boxes, to find the few triangles that each cone may meet. The one in extra/space/bvh is
+// only searched by another box, which is far too wide for a long, thin cone.
+fn levels_over(triangles: [Triangle]) -> List<List<Node>> {
   var leaves = nodes_over(triangles, directions_of)
   leaves.sort_by_int(leaf => z_order(leaf.box.center()))
 
@@ -49,7 +67,7 @@ fn shared_volume(cones: [Cone], triangles: [Triangle]) -> F64 {
     levels.push(nodes_over(top, node => node.box))
   }
 
-  cones.sum(cone => cone.volume_below(levels, 0, triangles))
+  levels
 }
 
 fn nodes_over<T>(items: [T], box_of: fn(T) -> Bounds<F64>) -> List<Node> {

@@ -3,13 +3,14 @@ import graph { UnionFind }
 import vectors { vec3 }
 import extra/space { Bounds }
 import extra/space/bvh
-import ./overlap { Overlap }
+import ./overlap { Index, Overlap }
 import ./solid { Triangle }
 import ./surface { Point }
 
 pub const max_file_size = 20_000_000
 const max_coordinate = 1e9
 const min_volume = 1.0
+const max_shared_volume = 1.0
 
 // In cubic meters. A volume that's this close to a limit counts as on it, since it was rounded.
 pub const rounding = 1e-6
@@ -33,6 +34,8 @@ pub type Defect =
   | repeated_edge(from: Size, to: Size)
   | mixed_directions
   | nested_pieces
+  | overlapping_solids
+  | overlapping_hollows
   | too_small
   | too_large
   | not_a_file
@@ -46,6 +49,8 @@ pub Defect is Shown {
       :repeated_edge(from, to) => "it isn't closed, as two faces go from corner {from} to {to}"
       :mixed_directions => "some of its pieces point in, and others out"
       :nested_pieces => "one of its pieces is inside another, and isn't a hollow"
+      :overlapping_solids => "two of its solid pieces share more than 1 m3"
+      :overlapping_hollows => "two of its hollows share more than 1 m3"
       :too_small => "it's under 1 m3"
       :too_large => "it's over 20 MB"
       :not_a_file => "it isn't a regular file"
@@ -147,7 +152,7 @@ fn pieces_if_closed(faces: [[Size; 3]]) -> List<Size> fails Defect {
 data Piece { triangles: List<Triangle>, volume: F64, bounds: Bounds<F64> }
 
 // The edges only show that the faces of each piece agree. A piece that's the wrong way around would
-// count against the others, and one that's inside another would count twice.
+// count against the others, and the space that two share would count twice.
 fn check_pieces(triangles: [Triangle], piece_of: [Size]) fails Defect {
   var groups = Map<Size, List<Triangle>>()
   for face, triangle in triangles { groups.get_or_insert(piece_of[face], []).push(triangle) }
@@ -161,16 +166,48 @@ fn check_pieces(triangles: [Triangle], piece_of: [Size]) fails Defect {
 
   tree = bvh.new(pieces.map(piece => piece.bounds))
   var near = List<Int>()
+
+  // A hollow's space is no part of the piece around it, and the same goes for a piece in a hollow.
+  var bodies = copy pieces
   for piece in pieces {
     tree.query_box(piece.bounds, edit near)
-    around = near.filter(other => pieces[other].encloses(piece)).sum(other => pieces[other].sign())
+    around = near.filter(other => pieces[other].encloses(piece))
 
     // How many times the space just inside this piece is counted.
-    count = around + piece.sign()
+    count = around.sum(other => pieces[other].sign()) + piece.sign()
     if count < 0 { fail :mixed_directions }
     if count > 1 { fail :nested_pieces }
+
+    opposite = around.filter(other => pieces[other].sign() != piece.sign())
+    if opposite.min_by(other => pieces[other].volume.abs()) is some(innermost) {
+      bodies[innermost].triangles += piece.triangles
+    }
+  }
+
+  check_apart(bodies, tree)
+}
+
+// `tree` holds the pieces' boxes.
+fn check_apart(pieces: [Piece], tree: bvh.Tree) fails Defect {
+  var near = List<Int>()
+  for at, piece in pieces {
+    // Each pair is measured once, from the piece that has more triangles.
+    tree.query_box(piece.bounds, edit near)
+    near.retain(other => {
+      (pieces[other].triangles.size, other) < (piece.triangles.size, at)
+        and pieces[other].sign() == piece.sign()
+        and is_too_much(solid.volume_in_both(piece.bounds, pieces[other].bounds))
+    })
+
+    if near.is_empty() { continue }
+    index = Index.new(piece.triangles, piece.bounds.center())
+    if near.any(other => is_too_much(index.volume_shared_with(pieces[other].triangles))) {
+      fail if piece.sign() > 0 { :overlapping_solids } else { :overlapping_hollows }
+    }
   }
 }
+
+fn is_too_much(shared: F64) -> Bool { shared > max_shared_volume + rounding }
 
 fn Piece.sign(self) -> Int {
   if @volume > 0.0 { 1 } else { -1 }

@@ -21,6 +21,12 @@ pub fn bounds_of(triangles: [Triangle]) -> Bounds<F64> {
   bounds
 }
 
+pub fn volume_in_both(first: Bounds<F64>, second: Bounds<F64>) -> F64 {
+  if not first.intersects(second) { return 0.0 }
+  size = first.high.min(second.high) - first.low.max(second.low)
+  size.x * size.y * size.z
+}
+
 // It's negative if the faces point in.
 pub fn volume_of(triangles: [Triangle]) -> F64 {
   // The mine's own origin is so far off that rounding would swamp the sum.
