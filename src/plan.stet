@@ -4,7 +4,7 @@ import vectors { vec3 }
 import extra/space { Bounds }
 import extra/space/bvh
 import ./overlap { Index, Overlap }
-import ./solid { Triangle }
+import ./solid { Frame, Triangle }
 import ./surface { Point }
 
 pub const max_file_size = 20_000_000
@@ -198,6 +198,14 @@ fn check_apart(pieces: [Piece], tree: bvh.Tree) fails Defect {
         and pieces[other].sign() == piece.sign()
         and is_too_much(solid.volume_in_both(piece.bounds, pieces[other].bounds))
     })
+
+    // The boxes of slices that lie at a slant overlap, unless they're turned to match.
+    if not near.is_empty() and Frame.along(piece.triangles) is some(frame) {
+      box = frame.bounds_of(piece.triangles)
+      near.retain(
+        other => is_too_much(solid.volume_in_both(box, frame.bounds_of(pieces[other].triangles)))
+      )
+    }
 
     if near.is_empty() { continue }
     index = Index.new(piece.triangles, piece.bounds.center())

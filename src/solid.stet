@@ -1,4 +1,5 @@
 // Solids that are given by the triangles around them.
+import vectors { vec3 }
 import extra/space { Bounds }
 import ./surface { Point }
 
@@ -18,6 +19,33 @@ pub fn Triangle.bounds(self) -> Bounds<F64> {
 pub fn bounds_of(triangles: [Triangle]) -> Bounds<F64> {
   var bounds = Bounds.empty<F64>()
   for triangle in triangles { bounds = bounds.union(triangle.bounds()) }
+  bounds
+}
+
+// Three directions at right angles.
+pub type Frame { axes: [Point; 3] }
+
+// Returns a frame that's lined up with the largest triangle, and so with the sides of a block.
+pub fn Frame.along(triangles: [Triangle]) -> Frame? {
+  Triangle { a, b, c } = try triangles.max_by(each => each.normal().length_squared())
+  first = try (try [b - a, c - b, a - c].min_by(edge => edge.length_squared())).normalize()
+  second = try first.cross(Triangle { a, b, c }.normal()).normalize()
+  Frame { axes: [first, second, first.cross(second)] }
+}
+
+fn Triangle.normal(self) -> Point { (@b - @a).cross(@c - @a) }
+
+// Returns the box of the triangles, as measured along these axes.
+pub fn Frame.bounds_of(self, triangles: [Triangle]) -> Bounds<F64> {
+  var bounds = Bounds.empty<F64>()
+  for Triangle { a, b, c } in triangles {
+    for corner in [a, b, c] {
+      bounds = bounds.expand_to_point(
+        vec3(@axes[0].dot(corner), @axes[1].dot(corner), @axes[2].dot(corner))
+      )
+    }
+  }
+
   bounds
 }
 
