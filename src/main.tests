@@ -1014,3 +1014,37 @@ test "a plan may have a hollow, and a solid piece inside that" with scenarios {
 test "a plan whose hollows overlap is skipped" with scenarios {
   on_machine(() => expect_skipped(stope_plan + hollow + moved(hollow, 2.0, 0.0, 0.0), "hollows"))
 }
+
+// Holds a file open for writing while `meanwhile` runs, and then gives it the whole of its text.
+fn finish_after(path: Path, whole: Str, meanwhile: fn()) {
+  main_host().run_function(() => {
+    file = io.open_to_write(path) catch e { panic("{e}") }
+    meanwhile()
+    file.write_at(0, whole) catch e { panic("{e}") }
+  })
+}
+
+test "a scan waits while a plan is still being copied" with scenarios {
+  first = moved(stope_plan, 9.0, 0.0, 0.0)
+  whole = designer.file_of(first + moved(first, -31.0, 0.0, 0.0))
+  (face_count, has_older, line) = each(
+    (6, false, "p.obj 48000.000 800.027 24813.194"),
+    (2, true, "older.obj 24000.000 1596.961 1610.127"),
+  )
+
+  on_machine(() => {
+    write_file("plans/p.obj", designer.file_of(first[..face_count]))
+    if has_older { write_file("plans/older.obj", designer.file_of(stope_plan)) }
+    intake = start_with_plans()
+    finish_after("plans/p.obj", whole, () => {
+      write_file("drop/a", whole_stope())
+      wait(35s)
+      expect volumes() == ["a 23986.834"] and names_in("drop") == "a" and comparisons() == []
+      expect intake.stderr().lines()[1]
+        == `"a": plan p.obj is still being written; trying again in 30s`
+    })
+
+    wait(35s)
+    expect volumes() == ["a 23986.834"] and names_in("archive") == "a" and comparisons() == [line]
+  })
+}
