@@ -1048,3 +1048,32 @@ test "a scan waits while a plan is still being copied" with scenarios {
     expect volumes() == ["a 23986.834"] and names_in("archive") == "a" and comparisons() == [line]
   })
 }
+
+test "whenever a copy over a plan begins or ends, the line is from the whole plan" with scenarios {
+  // The first part is closed, and would fit the scan by itself.
+  first = designer.cube(-2.0, 2.0)
+  whole = designer.file_of(first + designer.cube(10.0, 12.0))
+
+  // The intake stands still for 2 seconds, and the copy either ends or begins in that time.
+  (start, duration) = each((0s, 1s), (1s, 5s))
+  operation = each(1..=140)
+  on_machine(() => {
+    write_file("plans/p.obj", whole)
+    _ = start_with_plans()
+    write_file("drop/a", octahedron_file(3000))
+    (_, paused) = sim.pause_at_file_operation(
+      operation,
+      1m,
+      () => {
+        wait(start)
+        write_file("plans/p.obj", designer.file_of(first))
+        finish_after("plans/p.obj", whole, () => wait(duration))
+      },
+      _ => wait(2s),
+    )
+
+    if operation == 140 { expect paused is none }  // So no operation was left out.
+    wait(35s)
+    expect names_in("archive") == "a" and comparisons() == ["p.obj 72.000 4.000 40.000"]
+  })
+}

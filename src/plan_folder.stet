@@ -10,6 +10,16 @@ import ./plan { Plan }
 // Returns the plans that `is_wanted` accepts, and logs why any file is skipped. It fails if one
 // can't be read, since that may be the one that fits best.
 pub fn read(folder: Path, is_wanted: fn(Plan) -> Bool) -> List<PlanFile> {
+  // Nobody was known to be writing a plan just before it was read, or just after, and it's still
+  // the file that was listed.
+  claim before io.read(path, _) { last folders.is_at_rest(path, _) returned true }
+  claim before plan.decode(_) {
+    after io.read(path, _) returned _ { folders.is_at_rest(path, _) returned true }
+  }
+
+  // A plan that's being written isn't passed over, since it may be the one that fits best.
+  claim if succeeds { folders.is_at_rest never returned false }
+
   var files = List<PlanFile>()
   for entry in entries(folder) {
     file = read_one(folder, entry) catch plan.Defect(defect) {
