@@ -39,6 +39,7 @@ None.
 - What's said here of the report's zero bytes, sharing, saving and names goes for the overbreak report too. A line there is found by its two hashes, each as a whole cell after the first, so a plan may be named for a hash.
 - Neither report can be one of the plans. That exits with 2.
 - A folder, a symbolic link or a pipe with a plan's name is skipped, and the log says so. Skipped plans are logged again for each scan.
+- A plan that changes while the plans are being read makes the scan wait too, as if it were open for writing.
 - A plan's 20 MB is 20,000,000 bytes. It may begin with a byte-order mark. A face can't count back with a negative number, or end in a comment.
 - A plan may be in several pieces, or have a hollow inside it. It's skipped if some pieces point in and others out, or if one is inside another and isn't a hollow, however small it is. A hollow belongs to the smallest solid piece around it.
 - A cubic centimeter is allowed for rounding. So a plan of just 1 m³ counts, two pieces may share just 1 m³, and a plan that shares just half doesn't fit.

@@ -7,8 +7,14 @@ import ./folders
 import ./overbreak { PlanFile }
 import ./plan { Plan }
 
+pub data StillBeingWritten { name: Text }
+
+pub StillBeingWritten is Shown {
+  fn text(self) -> LogLine { "plan {@name} is still being written" }
+}
+
 // Returns the plans that `is_wanted` accepts, and logs why any file is skipped. It fails if one
-// can't be read, since that may be the one that fits best.
+// can't be read or is still being written, since that may be the one that fits best.
 pub fn read(folder: Path, is_wanted: fn(Plan) -> Bool) -> List<PlanFile> {
   // Nobody was known to be writing a plan just before it was read, or just after, and it's still
   // the file that was listed.
@@ -17,7 +23,6 @@ pub fn read(folder: Path, is_wanted: fn(Plan) -> Bool) -> List<PlanFile> {
     after io.read(path, _) returned _ { folders.is_at_rest(path, _) returned true }
   }
 
-  // A plan that's being written isn't passed over, since it may be the one that fits best.
   claim if succeeds { folders.is_at_rest never returned false }
 
   var files = List<PlanFile>()
@@ -48,16 +53,20 @@ fn entries(folder: Path) -> List<io.Entry> {
 
 fn read_one(folder: Path, entry: io.Entry) -> PlanFile {
   if entry.stat.kind is not :file { fail plan.Defect.not_a_file }
-  contents = io.read(
-    "{folder}/{entry.name}",
-    plan.max_file_size,
-  ) catch io.Error { reason: :too_large, .. } {
+  path: Path = "{folder}/{entry.name}"
+  check_at_rest(path, entry)
+  contents = io.read(path, plan.max_file_size) catch io.Error { reason: :too_large, .. } {
     fail plan.Defect.too_large
   }
 
+  check_at_rest(path, entry)  // A copy may have begun in the meantime.
   PlanFile {
     name: entry.name,
     hash: codec.hex(sha256.sha256(contents)),
     plan: plan.decode(contents),
   }
+}
+
+fn check_at_rest(path: Path, entry: io.Entry) {
+  if not folders.is_at_rest(path, entry.stat) { fail StillBeingWritten { name: entry.name } }
 }
