@@ -810,9 +810,11 @@ fn small_scan_with(changes: [(Int, u32)], readings_per_ring: u16 = 12) -> List<u
   logger.file_of(Header { ..header, readings_per_ring }, changed)
 }
 
+const all_rings = surveyor.degrees(0, 180)
+
 // The file of the stope of 24,000 m3. `changed` may give a range, by the polar angle and the step.
-fn stope_with(changed: fn(Int, Int) -> u32?) -> List<u8> {
-  Scan { header, rings } = surveyor.survey(surveyor.degrees(0, 180), surveyor.range_in_stope)
+fn stope_with(changed: fn(Int, Int) -> u32?, polar_degrees: [Int] = all_rings) -> List<u8> {
+  Scan { header, rings } = surveyor.survey(polar_degrees, surveyor.range_in_stope)
   position = Position { east: 512_000_000, north: 7_250_000_000, elevation: -800_000 }
   logger.file_of(Header { ..header, position }, rings.map(ring => {
     readings = List.filled_by(360, i => changed(ring.polar_angle, i) else ring.readings[i])
@@ -1075,5 +1077,24 @@ test "whenever a copy over a plan begins or ends, the line is from the whole pla
     if operation == 140 { expect paused is none }  // So no operation was left out.
     wait(35s)
     expect names_in("archive") == "a" and comparisons() == ["p.obj 72.000 4.000 40.000"]
+  })
+}
+
+test "rings that are missing from a file count as unseen, in both reports" with scenarios {
+  (polar_degrees, volume, unseen) = each(
+    (all_rings.filter(angle => angle is not 61..=149), "16607.972", "54.0"),
+    (all_rings.filter(angle => angle is not 91..=94), "23986.834", "0.0"),
+    (all_rings.filter(angle => angle is not 91..=95), "23986.835", "3.0"),
+    (all_rings.filter(angle => angle % 10 == 0), "23277.757", "0.0"),
+    (all_rings.filter(angle => angle % 10 == 0 and angle != 90), "23277.750", "10.4"),
+  )
+
+  contents = stope_with((_, _) => none, polar_degrees)
+  on_machine(() => {
+    write_file("plans/p.obj", designer.file_of(stope_plan))
+    (line, _) = log_and_box(contents, "--plans plans --overbreak over.csv")
+    expect line.starts_with("{volume} m3; {unseen}% unseen")
+    cells = (compared() else "").split(',').list()
+    expect cells.size == 11 and (cells[3], cells[8]) == (volume, unseen)
   })
 }
