@@ -272,6 +272,16 @@ fn crossings(row: [Point]) -> List<F64> {
   })
 }
 
+// Whether the band between two rings with an echo went unseen, given their polar angles.
+fn is_guessed_band(scan: Scan, upper: Int, lower: Int) -> Bool {
+  angles = scan.rings.map(ring => Int(ring.polar_angle))
+  angles.any(angle => upper < angle < lower)
+    or (lower - upper > 50
+      and angles.any(
+        one => angles.any(other => one < other and lower - upper >= 2 * (other - one))
+      ))
+}
+
 // A plain model that follows README.md, for a scanner at the origin. It uses no code of the
 // program's. Returns each triangle, with the share of it that wasn't measured.
 fn modeled_triangles(scan: Scan) -> List<(Point, Point, Point, F64)> {
@@ -292,9 +302,9 @@ fn modeled_triangles(scan: Scan) -> List<(Point, Point, Point, F64)> {
 
   var triangles = List<(Point, Point, Point, F64)>()
   for row in 1..rows.size {
-    is_guess = row == 1 or row == rows.size - 1 or scan.rings.any(ring => {
-      kept[row - 2].polar_angle < ring.polar_angle < kept[row - 1].polar_angle
-    })
+    is_guess = row == 1
+      or row == rows.size - 1
+      or is_guessed_band(scan, kept[row - 2].polar_angle, kept[row - 1].polar_angle)
 
     for i in 0..count {
       next = (i + 1) % count
@@ -332,6 +342,35 @@ test "the line of any scan ends in the share of its surface that wasn't measured
   cell = report.line_for("a", "", measure(scan)).text.split(',').get(9)
   percent = (cell else "").to_float() else panic("the tenth cell is a number")
   expect 0.0 <= percent <= 100.0 and (percent - modeled_unseen_percent(scan)).abs() < 0.0501
+}
+
+test "the bands around each limit agree with a plain model" {
+  gaps: List<u16> = [1, 25, 26, 50, 51, 52, 101, 102]
+  (first, second) = (each(gaps), each(gaps))
+  rings: List<Ring> = [
+    ring_at(600, List.filled(4, u32(each(0, 9000)))),
+    ring_at(600 + first, [9000; 4]),
+    ring_at(600 + first + second, [9000; 4]),
+    ring_at(600 + first + second + 51, [9000; 4]),
+  ]
+
+  scan = Scan { header: octahedron(1).header, rings }
+  expect (measure(scan).unseen_percent - modeled_unseen_percent(scan)).abs() < 1e-9
+}
+
+type FirstLost = Int where 2 <= it <= 180
+type LostCount = Int where 5 <= it <= 180
+
+test "losing five or more rings in a row is the same as their having no echo" (
+  first: FirstLost,
+  count: LostCount,
+) {
+  header = octahedron(1).header
+  rings = degrees(0, 180).map(angle => ring_at(u16(10 * angle), [9000, 2000, 5000, 3000]))
+  blank = rings[first..].first_items(count).map(ring => ring_at(ring.polar_angle, [0; 4]))
+  (before, after) = (rings[..first], rings[first + blank.size..])
+  expect measure(Scan { header, rings: before + after })
+    == measure(Scan { header, rings: before + blank + after })
 }
 
 test "a void of any shape agrees with a plain model" (sample: Sample) {
