@@ -23,6 +23,9 @@ type Rotation = Quat<F64> where it.parts.all(part => part.abs() <= 1.001)
 pub type Thirds = Int where 0 <= it <= 3
 const all_unseen = 3
 
+// In tenths of a degree. Rings that are no further apart than this have none missing between them.
+const max_fine_spacing = 50
+
 // The triangles are made as they're visited, since they'd take many times the scan's memory. Every
 // ring here starts at the scanner's x axis, so nothing that follows can depend on where it began.
 pub type Surface { header: Header, rings: List<Ring> }
@@ -67,7 +70,7 @@ pub fn Surface.bounds(self) -> Bounds<F64> {
 // A ring with no echo is left out.
 pub fn Surface.each_triangle(self, visit: fn(Point, Point, Point, Thirds)) {
   (pose, azimuths) = (@pose(), @azimuths())
-  count = azimuths.size
+  (count, closest) = (azimuths.size, @closest_spacing())
   first = @rings.find_where(ring => ring.has_echo()) else panic("a scan has echoes")
   last = @rings.find_last_where(ring => ring.has_echo()) else panic("a scan has echoes")
 
@@ -84,7 +87,7 @@ pub fn Surface.each_triangle(self, visit: fn(Point, Point, Point, Thirds)) {
     if not @rings[lower].has_echo() { continue }
     below = wall_points(@rings[lower].filled(), azimuths, pose)
     (high, low) = (@rings[upper].readings[..], @rings[lower].readings[..])
-    spans_gap = lower > upper + 1
+    spans_gap = lower > upper + 1 or lacks_rings(spacing(@rings[upper], @rings[lower]), closest)
     for i in 0..count {
       next = (i + 1) % count
       visit(above[i], below[i], below[next], unseen(spans_gap, [high[i], low[i], low[next]]))
@@ -97,7 +100,22 @@ pub fn Surface.each_triangle(self, visit: fn(Point, Point, Point, Thirds)) {
   for i in 0..count { visit(bottom, above[(i + 1) % count], above[i], all_unseen) }
 }
 
-// `spans_gap` is whether the triangle crosses a ring that was left out.
+// In tenths of a degree.
+fn spacing(upper: Ring, lower: Ring) -> Int { Int(lower.polar_angle) - Int(upper.polar_angle) }
+
+// Rings with no echo count too.
+fn Surface.closest_spacing(self) -> Int {
+  var closest: Int = ring.straight_down
+  for i in 1..@rings.size { closest = min(closest, spacing(@rings[i - 1], @rings[i])) }
+  closest
+}
+
+// A file can't say which rings were meant, so a band is judged by the narrowest in its scan.
+fn lacks_rings(width: Int, closest: Int) -> Bool {
+  width > max_fine_spacing and width >= 2 * closest
+}
+
+// `spans_gap` is whether the triangle crosses a ring that was left out, or is missing.
 fn unseen(spans_gap: Bool, corners: [u32; 3]) -> Thirds {
   if spans_gap { all_unseen } else { corners.count(reading => reading == no_echo) }
 }

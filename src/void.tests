@@ -135,7 +135,9 @@ test "if the last ring has no echo, the lid moves to the one before" {
 
 test "the neighbors of a ring with no echo are joined" {
   void = measure(octahedron_with(ring_at(450, [0; 4])))
-  expect void.volume == 36.0 and void.unseen_percent.to_fixed(1) == "50.0"
+
+  // That ring also makes the closest two 45 degrees apart, so the band from 90 to 180 lacks one.
+  expect void.volume == 36.0 and void.unseen_percent.to_fixed(1) == "100.0"
 }
 
 // Scans all of the stope, with no echo where `is_lost` says, given the polar angle and the step.
