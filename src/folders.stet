@@ -82,6 +82,10 @@ pub fn Folders.move_out(
       or (from == held and last is_at_rest(held, arrival.stat) returned true)
   }
 
+  // On a disk like NFS, that call makes a link and then removes whatever has the old name. So it's
+  // only given a name that the logger can't take.
+  claim before io.rename_new(from, _, _) { from == file_in(@holding(), arrival.name) }
+
   // A new name is in the destination's folder, and a file only stays if it's in use.
   claim before move_to_free_name(_, folder, _) {
     folder == if destination is :archive { @archive } else { @rejects }

@@ -302,6 +302,12 @@ test "the intake stops if the drop folder is removed" with scenarios {
   })
 }
 
+// Tries a local disk, and a share that can't be told not to replace a file in a rename, like NFS.
+fn use_each_disk() {
+  is_local = each(true, false)
+  main_host().edit_disk(disk => { disk.supports_new_renames = is_local })
+}
+
 fn is_in_drop_folder(name: Str, contents: [u8]) -> Bool {
   read_file_bytes("drop/{name}") == contents
     or read_file_bytes("drop/.cavity-intake/{name}") == contents
@@ -334,6 +340,7 @@ test "through a kill, a power failure or a failing disk, each scan is reported o
     autostart: false,
     files: files.map(((name, bytes)) => (name[..], bytes[..])),
     () => {
+      use_each_disk()
       simulate(() => {
         intake = start_command(arguments)
         wait(1s)
@@ -385,7 +392,9 @@ test "a scan that takes another's name at any moment is still reported" with sce
 // Every scan in the archive has its line, and there's nothing in the rejects folder.
 fn expect_archive_is_reported() {
   for name in names_in("archive").words() {
-    hash = codec.hex(sha256.sha256(read_file_bytes("archive/{name}") else []))
+    // `read_file_bytes` only finds a file under one of its names, and a share may leave it two.
+    contents = main_host().run_function(() => io.read("archive/{name}") catch e { panic("{e}") })
+    hash = codec.hex(sha256.sha256(contents))
     expect (read_file("report.csv") else "").contains(hash)
   }
 
@@ -486,6 +495,7 @@ test "a scan that's renamed just after it gets its line doesn't get another" wit
 test "a scan that takes another's name is reported once, through a kill or a power failure"
     with scenarios {
   on_machine(() => {
+    use_each_disk()
     intake = start_intake()
     write_file("drop/.next", octahedron_file(6000))
     write_file("drop/a", octahedron_file(3000))
