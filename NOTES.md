@@ -6,7 +6,7 @@ None.
 ## Rules that must always hold
 1. A file whose trailer has the wrong length or ring count goes to the rejects folder, and adds nothing to the report.
 2. A scan's line is in the report before its file leaves the drop folder, even if the power fails.
-3. No scan is counted twice, and no file or report line is lost or overwritten.
+3. No scan is counted twice, and no file or report line is lost or overwritten, on a network share either.
 4. A scan that the logger is still writing is left alone.
 5. A volume is never negative.
 6. The volume, the box, `unseen_percent` and which echoes are strays don't depend on the angle at which a ring starts. Each reading stays at the angle at which it was taken.

@@ -74,17 +74,19 @@ pub fn Folders.move_out(
   contents: [u8]?,
 ) -> Text? {
   // Nothing is removed or replaced, and only the file that was listed leaves the drop folder.
-  claim never uses files except [files.read, io.make_folders, io.rename_new]
-  claim before io.rename_new(from, to, _) {
-    held = file_in(@holding(), arrival.name)
-    (from == @path_of(arrival) and to == held)
-      or (from == held and to == file_in(@drop, arrival.name))
-      or (from == held and last is_at_rest(held, arrival.stat) returned true)
+  claim never uses files except [files.read, io.make_folders, io.rename, io.rename_new]
+  claim before io.rename(from, to, _) {
+    from == @path_of(arrival)
+      and to == file_in(@holding(), arrival.name)
+      and last io.stat_no_follow(to) returned none
   }
 
-  // On a disk like NFS, that call makes a link and then removes whatever has the old name. So it's
+  // On a disk like NFS, this call makes a link and then removes whatever has the old name. So it's
   // only given a name that the logger can't take.
-  claim before io.rename_new(from, _, _) { from == file_in(@holding(), arrival.name) }
+  claim before io.rename_new(from, to, _) {
+    from == file_in(@holding(), arrival.name)
+      and (to == file_in(@drop, arrival.name) or last is_at_rest(from, arrival.stat) returned true)
+  }
 
   // A new name is in the destination's folder, and a file only stays if it's in use.
   claim before move_to_free_name(_, folder, _) {
@@ -117,7 +119,10 @@ pub fn Folders.move_out(
   held = file_in(@holding(), arrival.name)
   if not arrival.is_held {
     io.make_folders(@holding())
-    io.rename_new(@path_of(arrival), held)
+
+    // A plain rename is one step on any disk. Nothing else writes here, so a free name stays free.
+    if io.stat_no_follow(held) is not none { fail io.error(held, :exists) }
+    io.rename(@path_of(arrival), held)
   }
 
   if not is_at_rest(held, arrival.stat)

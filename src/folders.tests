@@ -36,7 +36,7 @@ test "a file that was replaced since it was listed stays" {
   listed = deliver("a", "first")
   _ = deliver("a", "second")
   expect folders.move_out(listed, :archive, "first") is none
-  expect FileControl.rename_new_in never called
+  expect Fs.rename never called and FileControl.rename_new_in never called
 }
 
 test "a file that's open for writing stays" {

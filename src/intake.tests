@@ -32,12 +32,20 @@ test "each scan's line is written before its file moves" {
   expect Fs.files["archive/a"] == octahedron_file(3000)
   expect Fs.files.keys().sorted() == ["archive/a", "archive/b", "report.csv"]
 
-  expect FileControl.rename_new_in.calls.size == 4  // Each is held, and then archived.
-  expect before FileControl.rename_new_in(_, name, _, _) {
-    any Disk.write_at(_, _, written) returned :done {
-      written.contains(concat(["\n", name, ","]))
-        and after Disk.write_at(_, _, _) returned _ { Disk.publish returned :done }
-    }
+  // Each is held, and then archived.
+  expect Fs.rename.calls.size == 2 and FileControl.rename_new_in.calls.size == 2
+  expect before Fs.rename(from, _) {
+    from is :path(path) | :in_parent(_, path)
+      and has_saved_line("{path.display()}".trim_prefix("drop/"))
+  }
+
+  expect before FileControl.rename_new_in(_, name, _, _) { has_saved_line(name) }
+}
+
+fn has_saved_line(name: [u8]) -> Bool {
+  any Disk.write_at(_, _, written) returned :done {
+    written.contains(concat(["\n", name, ","]))
+      and after Disk.write_at(_, _, _) returned _ { Disk.publish returned :done }
   }
 }
 
@@ -66,11 +74,16 @@ test "a scan stays in the drop folder if its line can't be written" {
   Fs.files["drop/a"] = octahedron_file(3000)
   Fs.free_bytes = 0
   expect take_again("a") fails io.Error { reason: :full, .. }
-  expect FileControl.rename_new_in never called
+  expect Fs.rename never called and FileControl.rename_new_in never called
 }
 
 test "a scan that couldn't be moved isn't reported again" {
-  FileControl.rename_new_in.answer_next(:failed(:denied))
+  if each(true, false) {
+    Fs.rename.answer_next(:failed(:denied))
+  } else {
+    FileControl.rename_new_in.answer_next(:failed(:denied))
+  }
+
   expect take_file("a", octahedron_file(3000)) fails io.Error { reason: :denied, .. }
   expect take_again("a") == :archived("a", 36.0, 0.0, none, false, :not_asked)
   expect volumes() == ["a 36.000"]

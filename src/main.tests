@@ -403,7 +403,7 @@ fn expect_archive_is_reported() {
 
 // The file operation that takes a scan from its name. A crash at each write after each operation
 // would take minutes, so the test below tries those around this one, and a few of the others.
-const first_rename = 48
+const first_rename = 50
 
 test "first_rename is the operation that takes a scan from its name" with scenarios {
   on_machine(() => {
