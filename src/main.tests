@@ -1108,3 +1108,21 @@ test "rings that are missing from a file count as unseen, in both reports" with 
     expect cells.size == 11 and (cells[3], cells[8]) == (volume, unseen)
   })
 }
+
+const outline = block(vec3(511_900.0, 7_249_900.0, -900.0), vec3(512_100.0, 7_250_100.0, -700.0))
+
+test "the stope's own plan wins over a level's outline and a slot, whatever their names"
+    with scenarios {
+  slot = block(vec3(512_000.0, 7_250_000.0, -833.0), vec3(512_002.0, 7_250_002.0, -803.0))
+  var names: List<Str> = ["a.obj", "b.obj", "c.obj"]
+  names.rotate_left(each(0..3))
+  if each(false, true) { names.reverse() }
+  on_machine(() => {
+    _ = compare_stope_with([(names[0], stope_plan), (names[1], outline), (names[2], slot)])
+    expect comparisons() == ["{names[0]} 24000.000 1596.961 1610.127"]
+  })
+}
+
+test "an outline gets the line if no other plan fits" with scenarios {
+  on_machine(() => expect_used(outline, "8000000.000 0.000 7976013.166"))
+}
