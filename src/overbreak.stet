@@ -130,11 +130,20 @@ spec fn is_best_of(count: Int, best: Size?, files: [PlanFile], shared: [F64], vo
   at = best else return every i in 0..count { not is_fit(shared[i], files[i].plan.volume, volume) }
   at < count and is_fit(shared[at], files[at].plan.volume, volume) and every i in 0..count {
     if is_fit(shared[i], files[i].plan.volume, volume) {
-      (shared[i] * 1000.0).round() < (shared[at] * 1000.0).round()
-        or ((shared[i] * 1000.0).round() == (shared[at] * 1000.0).round()
+      this = rounded_match(shared[i], files[i].plan.volume, volume)
+      taken = rounded_match(shared[at], files[at].plan.volume, volume)
+      this < taken
+        or (this == taken
           and system.raw_name_bytes(files[at].name) <= system.raw_name_bytes(files[i].name))
     }
   }
+}
+
+// What's in both as a percentage of what's in either, in thousandths. No more can be in both than
+// is in one.
+spec fn rounded_match(shared: F64, planned: F64, volume: F64) -> F64 {
+  both = min(shared, min(planned, volume))
+  (both / (planned + volume - both) * 100_000.0).round()
 }
 
 spec fn is_fit(shared: F64, planned: F64, volume: F64) -> Bool {

@@ -188,6 +188,25 @@ test "a sliver that rounding has turned around counts as it does in the volume" 
   expect (cavity.shared_with(plan_of(cube(-1e9, 1e9))) - cavity.volume).abs() < 1e-15
 }
 
+// All that's in the plan or the void but not in both, as a share of all that's in either.
+fn mismatch(fit: Fit) -> F64 {
+  (fit.overbreak + fit.underbreak) / (fit.planned + fit.overbreak)
+}
+
+test "no plan that fits is more like the void than the one that's taken" (
+  plans: [Notched; 3],
+  sides: [u8; 2],
+) {
+  // The cubes are around the scanner, from slots that are inside the void to a level's outline.
+  cubes = sides.map(side => cube(-0.5 - F64(side) / 16.0, 0.5 + F64(side) / 16.0))
+  all = plans.map(Notched.faces) + cubes
+  named = List.filled_by(all.size, i => ("{i}", all[i]))
+  taken = fit_among(small, named) else panic("a cube around the scanner fits")
+  for other in named.filter_map(one => fit_among(small, [one])) {
+    expect mismatch(taken) <= mismatch(other) + 0.00001
+  }
+}
+
 test "starting the rings at another angle changes nothing" (sample: Sample, plans: [Notched; 2]) {
   scan = near_the_plans(sample)
   rings = scan.rings.map(ring => Ring {
