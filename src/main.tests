@@ -1041,7 +1041,7 @@ test "a scan waits while a plan is still being copied" with scenarios {
   whole = designer.file_of(first + moved(first, -31.0, 0.0, 0.0))
   (face_count, has_older, line) = each(
     (6, false, "p.obj 48000.000 800.027 24813.194"),
-    (2, true, "p.obj 48000.000 800.027 24813.194"),
+    (2, true, "older.obj 24000.000 1596.961 1610.127"),
   )
 
   on_machine(() => {

@@ -71,7 +71,7 @@ fn Cavity.shared_with(self, plan: Plan) -> F64 {
 
 // Returns the position of the plan to take, given the volume that each shares with the void.
 fn choose(files: [PlanFile], shared: [F64], volume: F64) -> Size? {
-  proved require shared.size == files.size
+  proved require shared.size == files.size, 0.0 <= volume <= 1e59
   claim is_best_of(files.size, result, files, shared, volume)
 
   var best: Size? = none
@@ -79,8 +79,10 @@ fn choose(files: [PlanFile], shared: [F64], volume: F64) -> Size? {
     invariant is_best_of(i, best, files, shared, volume)
 
     if not fits(shared[i], file.plan.volume, volume) { continue }
-    if best is some(at) and not is_better(shared[i], file.name, shared[at], files[at].name) {
-      continue
+    score = match_of(shared[i], file.plan.volume, volume)
+    if best is some(at) {
+      best_score = match_of(shared[at], files[at].plan.volume, volume)
+      if not is_better(score, file.name, best_score, files[at].name) { continue }
     }
 
     best = i
@@ -93,9 +95,20 @@ fn fits(shared: F64, planned: F64, volume: F64) -> Bool {
   shared > min(planned, volume) / 2.0 + plan.rounding
 }
 
-fn is_better(shared: F64, name: Str, other_shared: F64, other_name: Str) -> Bool {
-  (liters, other_liters) = ((shared * 1000.0).round(), (other_shared * 1000.0).round())
-  if liters != other_liters { return liters > other_liters }
+// Returns the shared volume as a percentage of all that's in the plan or the void, in thousandths.
+fn match_of(shared: F64, planned: F64, volume: F64) -> F64 {
+  proved require shared >= 0.0, 0.999 <= planned <= 1e59, 0.0 <= volume <= 1e59
+  claim result >= 0.0 and result == rounded_match(shared, planned, volume)
+
+  both = inside(shared, planned, volume)
+  (both / (planned + volume - both) * 100_000.0).round()
+}
+
+// Rounding can take the shared volume just past one that lies wholly inside the other.
+fn inside(shared: F64, planned: F64, volume: F64) -> F64 { min(shared, min(planned, volume)) }
+
+fn is_better(score: F64, name: Str, other_score: F64, other_name: Str) -> Bool {
+  if score != other_score { return score > other_score }
   system.raw_name_bytes(name) < system.raw_name_bytes(other_name)
 }
 
@@ -103,16 +116,15 @@ fn fit_of(file: PlanFile, shared: F64, volume: F64) -> Fit {
   proved require 0.0 <= volume <= 1e59, shared >= 0.0
   claim is_balanced(result)
 
-  // Rounding can take it just past a volume that lies wholly inside the other.
   planned = file.plan.volume
-  inside = min(shared, min(planned, volume))
+  both = inside(shared, planned, volume)
   Fit {
     name: file.name,
     hash: file.hash,
     planned,
     volume,
-    overbreak: volume - inside,
-    underbreak: planned - inside,
+    overbreak: volume - both,
+    underbreak: planned - both,
   }
 }
 

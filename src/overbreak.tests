@@ -90,9 +90,9 @@ test "a plan that shares just half doesn't fit, however the sum is rounded" (sam
   expect figures(scan, block(vec3(0.0, -9.0, -9.0), vec3(9.0, 9.0, 9.0))) == "no fit"
 }
 
-test "the plan that shares most is taken, of those that fit" {
-  // The first shares 5.333 m3, but that's too little of either.
-  corner = block(vec3(1.0, -9.0, -9.0), vec3(9.0, 9.0, 9.0))
+test "the best match is taken, of those that fit" {
+  // The first matches by 8.1% and the last by 4.7%, but 9.216 m3 is too little of either to fit.
+  corner = block(vec3(0.6, -3.0, -3.0), vec3(3.0, 3.0, 3.0))
   plans: List<(Text, List<Face>)> = [("a", corner), ("b", cube(0.0, 1.0)), ("c", cube(0.0, 1.2))]
   expect fit_among(small, each(copy plans, plans.reversed()))?.name == "c"
 }
@@ -101,9 +101,10 @@ test "a tie to three places goes to the first name in byte order" {
   (first, second) =
     each(("Q.OBJ", "p.obj"), ("a.obj", "a.obj.obj"), (system.decode_file_name([0x80]), "é"))
 
-  plans: List<(Text, List<Face>)> = [(second, cube(-0.50005, 0.50005)), (first, cube(-0.5, 0.5))]
+  // They match by 2.7781% and 2.7778%, and the last one by 2.7786%.
+  plans: List<(Text, List<Face>)> = [(second, cube(-0.50002, 0.50002)), (first, cube(-0.5, 0.5))]
   expect fit_among(small, each(copy plans, plans.reversed()))?.name == first
-  expect fit_among(small, [plans[1], (second, cube(-0.5, 0.5003))])?.name == second
+  expect fit_among(small, [plans[1], (second, cube(-0.5, 0.5001))])?.name == second
 }
 
 // Keeps the part of a polygon whose `height` is 0 or more.
