@@ -1,5 +1,6 @@
 // These tests run the real main on a simulated machine. test/run.sh uses a real one.
 import codec
+import csv
 import file_details
 import io
 import sha256
@@ -1125,4 +1126,22 @@ test "the stope's own plan wins over a level's outline and a slot, whatever thei
 
 test "an outline gets the line if no other plan fits" with scenarios {
   on_machine(() => expect_used(outline, "8000000.000 0.000 7976013.166"))
+}
+
+test "a scan gets its line though an earlier file's name has its hash" with scenarios {
+  hash = "c8f85ebd7b7cb54fca85c306e6b3a1290cdc38af7288b0e9c24c1697a3bd10e7"
+  name = ["x", hash, "y.cav"].join(each(",", ";"))
+  on_machine(() => {
+    _ = start_intake()
+    for _ in 0..2 {
+      write_file("drop/{name}", octahedron_file(2000))
+      wait(1s)
+      drop_small_scan("a.cav")
+      rows = csv.rows(read_file("report.csv") else "", ',')[1..]
+      expect rows.map(cells => cells[1]) == ["10.667", "36.000"]
+      expect (rows[1][0], rows[1][8]) == ("a.cav", hash)
+    }
+
+    expect names_in("archive") == "a.cav a.cav.2 {name} {name}.2"
+  })
 }
