@@ -268,3 +268,48 @@ test "a plan that's named for a hash doesn't pass for another scan or plan" (dia
   saved = dialect.save(with_line(overbreak_heading, earlier))
   expect with_line(saved, line).ends_with("\n{line.text}\n")
 }
+
+// Names are made of these.
+table Part   | spelling: Text {
+  other_scan | hash_of("2")
+  other_plan | hash_of("q")
+  comma      | ","
+  semicolon  | ";"
+  tab        | "\t"
+  quote      | "\""
+  line_break | "\n"
+  letter     | "a"
+}
+
+fn name_of(parts: [Part]) -> Text { parts.map(part => part.spelling).join("") }
+
+fn is_added_after(earlier: Line, line: Line, dialect: Dialect) -> Bool {
+  written = with_line(earlier.kind().first_line, earlier)
+  report = each(written, dialect.save(written))
+  with_line(report, line).size > report.size
+}
+
+test "no file's name costs another scan or plan its line, in either report" (
+  scan_parts: List<Part>,
+  plan_parts: List<Part>,
+  dialect: Dialect,
+) {
+  (name, plan_name) = (name_of(scan_parts), "{name_of(plan_parts)}.obj")
+
+  // README.md has this limit: a column in front makes a cell of a hash that begins a file's name.
+  if dialect.numbers_the_rows and scan_parts.first() is some(:other_scan | :other_plan) { return }
+
+  expect is_added_after(line_for(name, "1", stope), line_for("b", "2", stope), dialect)
+  (scan, plan) = each(("2", "p"), ("1", "q"), ("2", "q"))
+  expect is_added_after(
+    compared(name, "1", plan_name, "p"),
+    compared("b", scan, "p.obj", plan),
+    dialect,
+  )
+}
+
+test "nor does anything on either side of a hash in a plan's name" (dialect: Dialect) {
+  around = [""] + Part.all.map(part => part.spelling)
+  earlier = compared("a", "1", "{each(around)}{hash_of("2")}{each(around)}.obj", "p")
+  expect is_added_after(earlier, compared("b", "2", "p.obj", "p"), dialect)
+}
