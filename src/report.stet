@@ -11,6 +11,7 @@ import ./void { Void }
 part report_lemmas
 
 const unseen_column = "unseen_percent"
+const hash_size = 64
 
 pub const heading = "file,volume_m3,"
   + "min_east_m,min_north_m,min_elevation_m,max_east_m,max_north_m,max_elevation_m,"
@@ -90,8 +91,26 @@ pub fn overbreak_line_for(name: Str, contents: [u8], void: Void, fit: Fit) -> Li
 // Only the name goes through the writer, which would put quotes around negative coordinates.
 fn name_cell(name: Str) -> Text {
   var writer = csv.Writer.for_people(',', line_ending: :lf)
-  writer.write_row([printf.replace_control_chars(name)])
+  writer.write_row([without_hash_cells(printf.replace_control_chars(name))])
   writer.take_text().trim_suffix("\n")
+}
+
+// Replaces what would make a hash in a name look like a cell, and so the line like another scan's.
+// Quoting isn't enough, since a spreadsheet may save the report with another separator.
+fn without_hash_cells(name: Str) -> Text {
+  chars = name.char_list()
+  var text = ""
+  for at, char in chars {
+    opens_cell = char is ',' | ';' | '"' and is_hash(chars[at + 1..].first_items(hash_size))
+    closes_cell = char == '"' and is_hash(chars[..at].last_items(hash_size))
+    text.push_char(if opens_cell or closes_cell { '\u{fffd}' } else { char })
+  }
+
+  text
+}
+
+fn is_hash(chars: [Char]) -> Bool {
+  chars.size == hash_size and chars.all(char => char is '0'..='9' | 'a'..='f')
 }
 
 fn three_places(number: F64) -> Text {

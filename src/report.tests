@@ -313,3 +313,12 @@ test "nor does anything on either side of a hash in a plan's name" (dialect: Dia
   earlier = compared("a", "1", "{each(around)}{hash_of("2")}{each(around)}.obj", "p")
   expect is_added_after(earlier, compared("b", "2", "p.obj", "p"), dialect)
 }
+
+test "a name is only changed where a hash in it would look like a cell" {
+  hash = hash_of("2")
+  expect name_cell("x,{hash},y.cav") == "\"x\u{fffd}{hash},y.cav\""
+  expect name_cell("x;\"{hash}\".cav") == "\"x;\u{fffd}{hash}\u{fffd}.cav\""
+
+  kept: List<Text> = ["{hash}.cav", "x, {hash};y", "x,{hash[1..]},y", "x,{hash.upper_ascii()}"]
+  for name in kept { expect csv.rows(name_cell(name), ',') == [[name]] }
+}
