@@ -126,6 +126,34 @@ test "at any depth, a piece may reach out of the one around it by 1 m3 and no mo
   expect is_used(nest(depth) + at_level(depth, inner)) == is_allowed
 }
 
+test "hollows that overlap a little don't hide what two solid pieces share" {
+  first = block(vec3(6.5, 5.5, 6.0), vec3(9.0, 7.5, 11.0))
+    + inside_out(block(vec3(7.0, 6.0, 6.0), vec3(9.0, 6.5, 11.0)))
+    + inside_out(block(vec3(8.0, 6.0, 7.0), vec3(8.5, 6.5, 10.0)))
+
+  second = block(vec3(8.0, 2.5, 6.5), vec3(16.0, 6.5, 13.5))
+    + inside_out(block(vec3(8.5, 3.5, 7.5), vec3(15.5, 6.0, 13.0)))
+
+  // The first one's hollows share 0.75 m3, and the two solids 1.375.
+  expect not is_used(each(first + second, second + first))
+}
+
+test "nor does a hollow that sticks out a little" {
+  // 2 m3 of the hollow is past the west wall, in the second piece, which shares 1.28 m3 lower down.
+  first = cube(0.0, 70.0) + inside_out(block(vec3(-0.0008, 10.0, 10.0), vec3(60.0, 60.0, 60.0)))
+  outline: List<(F64, F64)> = [(-5, 1), (0.008, 1), (0.008, 3.5), (0, 3.5), (0, 65), (-5, 65)]
+  expect is_used(first) and not is_used(first + designer.prism(outline, 1.0, 65.0))
+}
+
+test "small overlaps in different places don't add up" {
+  hollows = [1.0, 4.95, 8.9].flat_map(
+    west => inside_out(block(vec3(west, 1.0, 1.0), vec3(west + 4.0, 5.0, 5.0)))
+  )
+  pillar = block(vec3(6.0, 2.0, 2.0), vec3(8.0, 4.0, 4.0))
+  drift = block(vec3(-5.0, 10.0, 10.0), vec3(0.05, 14.0, 14.0))
+  expect is_used(cube(0.0, 20.0) + hollows + pillar + drift)
+}
+
 // Generated values for a solid piece, which may have a hollow just under its skin.
 data Drawn { notched: Notched, has_hollow: Bool }
 
