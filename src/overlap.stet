@@ -43,6 +43,7 @@ pub fn Index.new(solid: [Triangle], apex: Point) -> Index {
   Index { apex, levels: levels_over(triangles), triangles }
 }
 
+// It's negative where one solid points in and the other out.
 pub fn Index.volume_shared_with(self, other: [Triangle]) -> F64 {
   Overlap.new(other, @apex).cones.sum(cone => cone.volume_below(@levels, 0, @triangles))
 }

@@ -7,10 +7,11 @@ import ./overlap { Index, Overlap }
 import ./solid { Frame, Triangle }
 import ./surface { Point }
 
+part plan_pieces
+
 pub const max_file_size = 20_000_000
 const max_coordinate = 1e9
 const min_volume = 1.0
-const max_shared_volume = 1.0
 
 // In cubic meters. A volume that's this close to a limit counts as on it, since it was rounded.
 pub const rounding = 1e-6
@@ -146,86 +147,4 @@ fn pieces_if_closed(faces: [[Size; 3]]) -> List<Size> fails Defect {
   }
 
   pieces.labels(faces.size)
-}
-
-// Its volume is negative if it points in, as a hollow does.
-data Piece { triangles: List<Triangle>, volume: F64, bounds: Bounds<F64> }
-
-// The edges only show that the faces of each piece agree. A piece that's the wrong way around would
-// count against the others, and the space that two share would count twice.
-fn check_pieces(triangles: [Triangle], piece_of: [Size]) fails Defect {
-  var groups = Map<Size, List<Triangle>>()
-  for face, triangle in triangles { groups.get_or_insert(piece_of[face], []).push(triangle) }
-  pieces = groups
-    .map((_, group) => Piece {
-      triangles: group,
-      volume: solid.volume_of(group),
-      bounds: solid.bounds_of(group),
-    })
-    .filter(piece => piece.volume.abs() > rounding)
-
-  tree = bvh.new(pieces.map(piece => piece.bounds))
-  var near = List<Int>()
-
-  // A hollow's space is no part of the piece around it, and the same goes for a piece in a hollow.
-  var bodies = copy pieces
-  for piece in pieces {
-    tree.query_box(piece.bounds, edit near)
-    around = near.filter(other => pieces[other].encloses(piece))
-
-    // How many times the space just inside this piece is counted.
-    count = around.sum(other => pieces[other].sign()) + piece.sign()
-    if count < 0 { fail :mixed_directions }
-    if count > 1 { fail :nested_pieces }
-
-    opposite = around.filter(other => pieces[other].sign() != piece.sign())
-    if opposite.min_by(other => pieces[other].volume.abs()) is some(innermost) {
-      bodies[innermost].triangles += piece.triangles
-    }
-  }
-
-  check_apart(bodies, tree)
-}
-
-// `tree` holds the pieces' boxes.
-fn check_apart(pieces: [Piece], tree: bvh.Tree) fails Defect {
-  var near = List<Int>()
-  for at, piece in pieces {
-    // Each pair is measured once, from the piece that has more triangles.
-    tree.query_box(piece.bounds, edit near)
-    near.retain(other => {
-      (pieces[other].triangles.size, other) < (piece.triangles.size, at)
-        and pieces[other].sign() == piece.sign()
-        and is_too_much(solid.volume_in_both(piece.bounds, pieces[other].bounds))
-    })
-
-    // The boxes of slices that lie at a slant overlap, unless they're turned to match.
-    if not near.is_empty() and Frame.along(piece.triangles) is some(frame) {
-      box = frame.bounds_of(piece.triangles)
-      near.retain(
-        other => is_too_much(solid.volume_in_both(box, frame.bounds_of(pieces[other].triangles)))
-      )
-    }
-
-    if near.is_empty() { continue }
-    index = Index.new(piece.triangles, piece.bounds.center())
-    if near.any(other => is_too_much(index.volume_shared_with(pieces[other].triangles))) {
-      fail if piece.sign() > 0 { :overlapping_solids } else { :overlapping_hollows }
-    }
-  }
-}
-
-fn is_too_much(shared: F64) -> Bool { shared > max_shared_volume + rounding }
-
-fn Piece.sign(self) -> Int {
-  if @volume > 0.0 { 1 } else { -1 }
-}
-
-fn Piece.encloses(self, inner: Piece) -> Bool {
-  if @volume.abs() <= inner.volume.abs() { return false }
-  if not @bounds.expand(0.001).contains_bounds(inner.bounds) { return false }
-
-  var overlap = Overlap.new(inner.triangles, inner.bounds.center())
-  for triangle in @triangles { overlap.add(triangle) }
-  overlap.volume().abs() > 0.999 * inner.volume.abs()
 }
