@@ -46,6 +46,7 @@ fn file_in(folder: Path, name: Str) -> Path { "{folder}/{name}" }
 // Linux only tells that of the user's own files.
 pub fn is_at_rest(path: Path, listed: io.Stat) -> Bool {
   claim if succeeds { io.stat_no_follow(path) called }
+  claim if succeeds and result { io.is_open_for_writing(path) called }
   claim if succeeds {
     result
       == (io.stat_no_follow(path) returned some(listed)
