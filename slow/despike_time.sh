@@ -8,17 +8,14 @@ site=$(mktemp -d)
 trap 'rm -rf "$site"' EXIT
 cd "$site"
 
-python3 - "$top/tmp/main" <<'END'
-import os, random, struct, subprocess, sys, time
+PYTHONPATH=$top/test python3 - "$top/tmp/main" <<'END'
+import os, random, scan_file, subprocess, sys, time
 
 # Strays at random are the slowest, both to find and to fill in.
 random.seed(1)
-rings = [struct.pack("<65535I", *random.choices([400, 10_000, 500_000], k=65535)) for _ in range(7)]
+patterns = [random.choices([400, 10_000, 500_000], k=scan_file.MAX_READINGS) for _ in range(7)]
 with open("scan", "wb") as out:
-    out.write(struct.pack("<4sHH3q3i", b"CAVS", 1, 65535, 0, 0, 0, 0, 0, 0))
-    for polar in range(1801):
-        out.write(struct.pack("<HH", polar, polar) + rings[polar % 7])
-    out.write(struct.pack("<4sII", b"CEND", 472_121_400, 1801))
+    scan_file.write_largest(out, patterns)
 os.mkdir("drop")
 
 

@@ -9,13 +9,10 @@ mkdir drop plans
 python3 "$top/test/make_plan.py" 0 214 > plans/largest.obj
 
 # A sphere with a radius of 10 m, whose middle is 5 m above the plan's floor.
-python3 - > drop/largest.cav <<'END'
-import struct, sys
-out = sys.stdout.buffer
-out.write(struct.pack("<4sHH3q3i", b"CAVS", 1, 65535, 512_005_000, 7_250_002_000, -830_000, 0, 0, 0))
-for polar in range(1801):
-    out.write(struct.pack("<HH", polar, polar) + struct.pack("<I", 10_000) * 65535)
-out.write(struct.pack("<4sII", b"CEND", 472_121_400, 1801))
+PYTHONPATH=$top/test python3 - > drop/largest.cav <<'END'
+import scan_file, sys
+middle = (512_005_000, 7_250_002_000, -830_000)
+scan_file.write_largest(sys.stdout.buffer, [[10_000] * scan_file.MAX_READINGS], middle)
 END
 
 "$top/tmp/main" --drop drop --archive archive --rejects rejects --report report.csv \

@@ -6,15 +6,10 @@ set -eu
 # sphere ECHOES [dusty]: writes a scan in which only the first ECHOES readings of each ring have an
 # echo. If it's dusty, one reading in twenty is 0.4 m.
 sphere() {
-  python3 - "$@" <<'END'
-import struct, sys
-out = sys.stdout.buffer
-out.write(struct.pack("<4sHH3q3i", b"CAVS", 1, 65535, 0, 0, 0, 0, 0, 0))
-ranges = [400 if sys.argv[2:] and i % 20 == 0 else 10_000 for i in range(int(sys.argv[1]))]
-readings = struct.pack(f"<{len(ranges)}I", *ranges).ljust(4 * 65535, b"\0")
-for polar in range(1801):
-    out.write(struct.pack("<HH", polar, polar) + readings)
-out.write(struct.pack("<4sII", b"CEND", 472_121_400, 1801))
+  PYTHONPATH=$(dirname "$0") python3 - "$@" <<'END'
+import scan_file, sys
+echoes = [400 if sys.argv[2:] and i % 20 == 0 else 10_000 for i in range(int(sys.argv[1]))]
+scan_file.write_largest(sys.stdout.buffer, [echoes + [0] * (scan_file.MAX_READINGS - len(echoes))])
 END
 }
 

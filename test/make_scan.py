@@ -3,9 +3,10 @@
 It follows README.md and shares no code with the program. The scanner is tilted, and each ring
 starts at a different angle. An argument moves the stope that many meters up, for another scan.
 """
-import struct
 import sys
 from math import cos, radians, sin
+
+import scan_file
 
 SCANNER = (512_000.0, 7_250_000.0, -800.0 + float(sys.argv[1] if sys.argv[1:] else 0))
 LOW, HIGH = (-10.0, -8.0, -35.0), (20.0, 12.0, 5.0)  # the walls, from the scanner
@@ -32,9 +33,9 @@ def thousandths(numbers):
     return [round(1000 * number) for number in numbers]
 
 
-scan = struct.pack("<4sHH3q3i", b"CAVS", 1, READINGS, *thousandths([*SCANNER, YAW, PITCH, ROLL]))
+rings = []
 for polar in range(181):
     start = polar * 7 % READINGS
     readings = [millimeters_to_wall(polar, start + i) for i in range(READINGS)]
-    scan += struct.pack(f"<HH{READINGS}I", polar * 10, start, *readings)
-sys.stdout.buffer.write(scan + struct.pack("<4sII", b"CEND", len(scan) + 12, 181))
+    rings.append((polar * 10, start, scan_file.pack_ranges(readings)))
+scan_file.write(sys.stdout.buffer, rings, thousandths(SCANNER), thousandths([YAW, PITCH, ROLL]))

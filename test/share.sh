@@ -8,14 +8,14 @@ if ! strace -o /dev/null true; then
   exit
 fi
 
-python3 - "$PROGRAM" <<'END'
-import os, signal, struct, subprocess, sys, time
+PYTHONPATH=$(dirname "$0") python3 - "$PROGRAM" <<'END'
+import os, scan_file, signal, subprocess, sys, time
 
 
 def write_scan(path, millimeters):
-    rings = b"".join(struct.pack("<2H4I", polar, 0, *[millimeters] * 4) for polar in (0, 900, 1800))
+    ranges = scan_file.pack_ranges([millimeters] * 4)
     with open(path, "wb") as out:
-        out.write(struct.pack("<4sHH36x", b"CAVS", 1, 4) + rings + struct.pack("<4s2I", b"CEND", 116, 3))
+        scan_file.write(out, [(polar, 0, ranges) for polar in (0, 900, 1800)])
 
 
 # It doesn't sleep, since the moment lasts only a few milliseconds.
