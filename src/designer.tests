@@ -4,7 +4,7 @@ import extra/space { Quat }
 import ./plan { Plan }
 import ./surface { Point }
 
-// The ticket's p.obj.
+// A block of 80 m3 around the origin. The octahedron of 3 m pokes out of all its sides but the top.
 pub const p_obj = """
   # 4 by 4 by 5 m
   v -2 -2 -2
@@ -89,6 +89,11 @@ pub fn cut(faces: [Face], cells: Int) -> List<Face> {
 
 pub fn cube(low: F64, high: F64) -> List<Face> {
   block(vec3(low, low, low), vec3(high, high, high))
+}
+
+// The plan of the surveyor's stope, drawn this many meters east of where it broke.
+pub fn stope_plan(east: F64) -> List<Face> {
+  block(vec3(511_990.0 + east, 7_249_992.0, -835.0), vec3(512_020.0 + east, 7_250_012.0, -795.0))
 }
 
 pub fn turn_of(degrees: [u8; 3]) -> Quat<F64> {

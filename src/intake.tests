@@ -1,6 +1,5 @@
-import codec
-import sha256
 import system { FakeDisk }
+import ./engineer { hash_of, volumes_in }
 import ./logger { file_of, octahedron, octahedron_file }
 import ./scan { Scan }
 
@@ -21,14 +20,10 @@ fn take_again(name: Str, is_abandoned: Bool = false) -> Outcome {
   intake.take_in(Arrival { name, stat }, is_abandoned)
 }
 
-fn volumes() -> List<Text> {
-  io.read_text("report.csv").lines()[1..].map(line => line.split(',').list()[..2].join(" "))
-}
-
 test "each scan's line is written before its file moves" {
   expect take_file("a", octahedron_file(3000)) == :archived("a", 36.0, 0.0, none, true, :not_asked)
   expect take_file("b", octahedron_file(6000)) == :archived("b", 288.0, 0.0, none, true, :not_asked)
-  expect volumes() == ["a 36.000", "b 288.000"]
+  expect volumes_in(io.read_text("report.csv")) == ["a 36.000", "b 288.000"]
   expect Fs.files["archive/a"] == octahedron_file(3000)
   expect Fs.files.keys().sorted() == ["archive/a", "archive/b", "report.csv"]
 
@@ -86,17 +81,15 @@ test "a scan that couldn't be moved isn't reported again" {
 
   expect take_file("a", octahedron_file(3000)) fails io.Error { reason: :denied, .. }
   expect take_again("a") == :archived("a", 36.0, 0.0, none, false, :not_asked)
-  expect volumes() == ["a 36.000"]
+  expect volumes_in(io.read_text("report.csv")) == ["a 36.000"]
 }
 
 test "two scans with one name are both reported and kept" {
   expect take_file("a", octahedron_file(3000)) == :archived("a", 36.0, 0.0, none, true, :not_asked)
   expect take_file("a", octahedron_file(6000))
     == :archived("a.2", 288.0, 0.0, none, true, :not_asked)
-  expect volumes() == ["a 36.000", "a 288.000"]
+  expect volumes_in(io.read_text("report.csv")) == ["a 36.000", "a 288.000"]
 }
-
-fn hash_of(contents: [u8]) -> Text { codec.hex(sha256.sha256(contents)) }
 
 test "a scan with a blind spot can be told from a whole one" {
   Scan { header, rings } = octahedron(3000)

@@ -23,6 +23,8 @@ pub fn file_of(header: Header, rings: [Ring]) -> List<u8> {
   bytes
 }
 
+pub fn file_of_scan(scan: Scan) -> List<u8> { file_of(scan.header, scan.rings) }
+
 // A regular octahedron around the origin, whose volume is 4/3 of the radius cubed.
 pub fn octahedron(radius_mm: u32) -> Scan {
   polar_angles: List<ring.PolarAngle> = [0, 900, 1800]
@@ -34,10 +36,7 @@ pub fn octahedron(radius_mm: u32) -> Scan {
   }
 }
 
-pub fn octahedron_file(radius_mm: u32) -> List<u8> {
-  Scan { header, rings } = octahedron(radius_mm)
-  file_of(header, rings)
-}
+pub fn octahedron_file(radius_mm: u32) -> List<u8> { file_of_scan(octahedron(radius_mm)) }
 
 // A ring that starts at the scanner's x axis.
 pub fn ring_at(polar_angle: ring.PolarAngle, readings: [u32]) -> Ring {
@@ -55,6 +54,19 @@ pub fn octahedron_with(changed: Ring) -> Scan {
 pub fn echoless_file() -> List<u8> {
   Scan { header, rings } = octahedron(3000)
   file_of(header, [ring_at(0, [0; 4]), rings[1], ring_at(1800, [0; 4])])
+}
+
+// The scan with any range that `changed` gives, by the ring's polar angle and the reading's step.
+pub fn with_ranges(scan: Scan, changed: fn(Int, Int) -> u32?) -> Scan {
+  rings = scan.rings.map(ring => {
+    readings = List.filled_by(ring.readings.size, step => {
+      changed(ring.polar_angle, step) else ring.readings[step]
+    })
+
+    Ring { ..ring, readings }
+  })
+
+  Scan { header: scan.header, rings }
 }
 
 type SampleSize = u16 where 3 <= it <= 9

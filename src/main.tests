@@ -1,9 +1,7 @@
 // These tests run the real main on a simulated machine. test/run.sh uses a real one.
-import codec
 import csv
 import file_details
 import io
-import sha256
 import sim
 import vectors { vec3 }
 import server/scenarios {
@@ -11,9 +9,10 @@ import server/scenarios {
   write_file,
 }
 import ./designer { Face, block, cut, inside_out, p_obj, wedge_obj }
-import ./logger { echoless_file, octahedron_file }
-import ./scan { Header, Position, Scan }
-import ./surveyor
+import ./engineer { hash_of, in_utf16, volumes_in }
+import ./logger { echoless_file, file_of_scan, octahedron_file, with_ranges }
+import ./scan { Header, Scan }
+import ./surveyor { all_rings, survey_stope }
 
 const arguments = "--drop drop --archive archive --rejects rejects --report report.csv"
 
@@ -41,10 +40,7 @@ fn set_mode(path: Path, mode: Int) {
 }
 
 // Returns the name and the volume from each of the report's lines.
-fn volumes() -> List<Text> {
-  text = read_file("report.csv") else return []
-  text.lines()[1..].map(line => line.split(',').list()[..2].join(" "))
-}
+fn volumes() -> List<Text> { volumes_in(read_file("report.csv") else return []) }
 
 fn miscounted_file() -> List<u8> {
   var contents = octahedron_file(3000)
@@ -100,7 +96,7 @@ test "a report from before unseen_percent keeps its text, and gets lines of nine
 
     write_file("report.csv", earlier)
     intake = start_intake()
-    hash = codec.hex(sha256.sha256(octahedron_file(3000)))
+    hash = hash_of(octahedron_file(3000))
     for archived in ["a.cav", "a.cav a.cav.2"] {
       write_file("drop/a.cav", octahedron_file(3000))
       wait(1s)
@@ -119,7 +115,7 @@ test "a report from before unseen_percent keeps its text, and gets lines of nine
 test "a scan waits while the report is in UTF-16, where its line couldn't be read" with scenarios {
   on_machine(() => {
     intake = start_intake()
-    saved = concat([[0xff, 0xfe], report.heading.bytes.flat_map(byte => [byte, 0])])
+    saved = in_utf16(report.heading)
     write_file("report.csv", saved)
     write_file("drop/a", octahedron_file(3000))
     wait(1s)
@@ -148,7 +144,7 @@ test "the log says when a scan gets no line because it has one" with scenarios {
 test "the log says how much of a scan went unseen" with scenarios {
   on_machine(() => {
     scan = logger.octahedron_with(logger.ring_at(1800, [0; 4]))
-    write_file("drop/a", logger.file_of(scan.header, scan.rings))
+    write_file("drop/a", file_of_scan(scan))
     expect start_intake().stderr().lines()[1..] == [`"a": 18.000 m3; 36.6% unseen; archived as a`]
   })
 }
@@ -395,8 +391,7 @@ fn expect_archive_is_reported() {
   for name in names_in("archive").words() {
     // `read_file_bytes` only finds a file under one of its names, and a share may leave it two.
     contents = main_host().run_function(() => io.read("archive/{name}") catch e { panic("{e}") })
-    hash = codec.hex(sha256.sha256(contents))
-    expect (read_file("report.csv") else "").contains(hash)
+    expect (read_file("report.csv") else "").contains(hash_of(contents))
   }
 
   expect names_in("rejects") == ""
@@ -565,8 +560,7 @@ fn drop_small_scan(name: Str) {
 
 // The small scan's line in the overbreak report, given all that comes before the hashes.
 fn line_of(start: Str, plan: Str) -> Text {
-  hashes = [octahedron_file(3000), copy plan.bytes].map(bytes => codec.hex(sha256.sha256(bytes)))
-  "{start},{hashes.join(",")}\n"
+  "{start},{hash_of(octahedron_file(3000))},{hash_of(plan)}\n"
 }
 
 fn compared() -> Text? {
@@ -730,7 +724,7 @@ test "a scan waits while the overbreak report is in UTF-16" with scenarios {
   on_machine(() => {
     write_file("plans/p.obj", p_obj)
     intake = start_with_plans()
-    saved = concat([[0xff, 0xfe], report.overbreak_heading.bytes.flat_map(byte => [byte, 0])])
+    saved = in_utf16(report.overbreak_heading)
     write_file("over.csv", saved)
     drop_small_scan("a.cav")
     expect names_in("drop") == "a.cav" and read_file_bytes("over.csv") == saved
@@ -821,22 +815,8 @@ fn small_scan_with(changes: [(Int, u32)], readings_per_ring: u16 = 12) -> List<u
   logger.file_of(Header { ..header, readings_per_ring }, changed)
 }
 
-const all_rings = surveyor.degrees(0, 180)
-
-// The file of the stope of 24,000 m3. `changed` may give a range, by the polar angle and the step.
-fn stope_with(changed: fn(Int, Int) -> u32?, polar_degrees: [Int] = all_rings) -> List<u8> {
-  Scan { header, rings } = surveyor.survey(polar_degrees, surveyor.range_in_stope)
-  position = Position { east: 512_000_000, north: 7_250_000_000, elevation: -800_000 }
-  logger.file_of(Header { ..header, position }, rings.map(ring => {
-    readings = List.filled_by(360, i => changed(ring.polar_angle, i) else ring.readings[i])
-    logger.ring_at(ring.polar_angle, readings)
-  }))
-}
-
-fn whole_stope() -> List<u8> { stope_with((_, _) => none) }
-
 // It's 2 m east of where the stope broke.
-const stope_plan = block(vec3(511_992.0, 7_249_992.0, -835.0), vec3(512_022.0, 7_250_012.0, -795.0))
+const stope_plan = designer.stope_plan(east: 2.0)
 
 // Takes in one scan. Returns its line in the log, and the box in the report.
 fn log_and_box(contents: [u8], options: Str = "--despike") -> (Text, Text) {
@@ -848,7 +828,7 @@ fn log_and_box(contents: [u8], options: Str = "--despike") -> (Text, Text) {
   [heading, line] = (read_file("report.csv") else "").lines() else panic("there's one scan")
   cells = line.split(',').list()
   expect "{heading}\n" == report.heading and cells.size == 10
-  expect cells[8] == codec.hex(sha256.sha256(contents))
+  expect cells[8] == hash_of(contents)
 
   logged = intake.stderr().lines()[1].trim_prefix(`"a": `).trim_suffix("; archived as a")
   expect logged.starts_with("{cells[1]} m3; {cells[9]}% unseen")
@@ -891,19 +871,19 @@ test "a ring of four readings has no strays" with scenarios {
 
 test "a stope's own corners aren't strays, and glints don't widen its box" with scenarios {
   has_glints = each(false, true)
-  contents = stope_with((polar_angle, step) => {
+  scan = with_ranges(survey_stope(), (polar_angle, step) => {
     if has_glints and polar_angle == 900 and step is 90 | 180 { 500_000 } else { none }
   })
 
   on_machine(() => {
-    (logged, box) = log_and_box(contents)
+    (logged, box) = log_and_box(file_of_scan(scan))
     expect logged == "23986.834 m3; 0.0% unseen; strays: {if has_glints { 2 } else { 0 }}"
     expect box == "511990.000,7249992.000,-835.000,512020.000,7250012.000,-795.000"
   })
 }
 
 test "with --despike, dust doesn't show as underbreak" with scenarios {
-  dusty = stope_with((_, step) => if step % 20 == 10 { 400 } else { none })
+  dusty = with_ranges(survey_stope(), (_, step) => if step % 20 == 10 { 400 } else { none })
   (option, logged, figures) = each(
     ("--despike", "4.9% unseen; strays: 3258; plan", "23984.753,1595.052,1610.299,6.6,6.7,4.9"),
     ("", "0.0% unseen; plan", "21587.836,1420.281,3832.445,5.9,16.0,0.0"),
@@ -911,7 +891,7 @@ test "with --despike, dust doesn't show as underbreak" with scenarios {
 
   on_machine(() => {
     write_file("plans/p.obj", designer.file_of(stope_plan))
-    (line, _) = log_and_box(dusty, "--plans plans --overbreak over.csv {option}")
+    (line, _) = log_and_box(file_of_scan(dusty), "--plans plans --overbreak over.csv {option}")
     expect line.starts_with("{figures.cut(',').0} m3; {logged}")
     cells = (compared() else "").split(',').list()
     expect cells.size == 11 and cells[..9].join(",") == "a,p.obj,24000.000,{figures}"
@@ -957,7 +937,7 @@ fn comparisons() -> List<Text> {
 // Takes in the stope's scan, and returns the log.
 fn compare_stope_with(plans: [(Str, List<Face>)]) -> Text {
   for (name, faces) in plans { write_file("plans/{name}", designer.file_of(faces)) }
-  write_file("drop/a", whole_stope())
+  write_file("drop/a", file_of_scan(survey_stope()))
   intake = start_with_plans()
   wait(1s)
   expect volumes() == ["a 23986.834"] and names_in("archive") == "a"
@@ -1050,7 +1030,7 @@ test "a scan waits while a plan is still being copied" with scenarios {
     if has_older { write_file("plans/older.obj", designer.file_of(stope_plan)) }
     intake = start_with_plans()
     finish_after("plans/p.obj", whole, () => {
-      write_file("drop/a", whole_stope())
+      write_file("drop/a", file_of_scan(survey_stope()))
       wait(35s)
       expect volumes() == ["a 23986.834"] and names_in("drop") == "a" and comparisons() == []
       expect intake.stderr().lines()[1]
@@ -1100,7 +1080,7 @@ test "rings that are missing from a file count as unseen, in both reports" with 
     (all_rings.filter(angle => angle % 10 == 0 and angle != 90), "23277.750", "10.4"),
   )
 
-  contents = stope_with((_, _) => none, polar_degrees)
+  contents = file_of_scan(survey_stope(polar_degrees))
   on_machine(() => {
     write_file("plans/p.obj", designer.file_of(stope_plan))
     (line, _) = log_and_box(contents, "--plans plans --overbreak over.csv")

@@ -1,10 +1,10 @@
 import vectors { vec3 }
-import ./designer { Face, Notched, block, cube, inside_out, plan_of }
+import ./designer { Face, Notched, block, cube, inside_out, plan_of, stope_plan }
 import ./logger { Sample, octahedron, octahedron_with, origin, ring_at }
 import ./ring { Ring }
 import ./scan { Header, Position, Tilt }
 import ./surface { Point }
-import ./surveyor { degrees, range_in_stope, survey }
+import ./surveyor { degrees, survey_stope }
 import ./void
 
 fn fit_among(scan: Scan, plans: [(Text, List<Face>)]) -> Fit? {
@@ -48,23 +48,13 @@ test "a plan may be the void itself" {
   expect figures(small, faces) == "36.000 36.000 0.000 0.000"
 }
 
-fn stope_down_to(polar_degrees: Int) -> Scan {
-  Scan { header, rings } = survey(degrees(0, polar_degrees), range_in_stope)
-  position = Position { east: 512_000_000, north: 7_250_000_000, elevation: -800_000 }
-  Scan { header: Header { ..header, position }, rings }
-}
-
-fn stope_from(east: F64) -> List<Face> {
-  block(vec3(east, 7_249_992.0, -835.0), vec3(east + 30.0, 7_250_012.0, -795.0))
-}
-
 test "a stope that broke 2 m west of its plan" {
-  expect figures(stope_down_to(180), stope_from(511_992.0))
-    == "24000.000 23986.834 1596.961 1610.127"
+  expect figures(survey_stope(), stope_plan(east: 2.0)) == "24000.000 23986.834 1596.961 1610.127"
 }
 
 test "a blind spot shows as underbreak" {
-  expect figures(stope_down_to(145), stope_from(511_990.0)) == "24000.000 15852.881 0.170 8147.289"
+  expect figures(survey_stope(degrees(0, 145)), stope_plan(east: 0.0))
+    == "24000.000 15852.881 0.170 8147.289"
 }
 
 test "a plan may lie where readings were filled in, outside the box in the report" {

@@ -1,6 +1,7 @@
 import system { FakeDisk }
 import vectors { vec3 }
 import extra/space { Bounds }
+import ./engineer { hash_of, in_utf16 }
 import ./logger
 
 const stope = Void {
@@ -75,7 +76,7 @@ fn Form.sample(self) -> List<u8> {
   match self {
     :utf8_with_mark => concat(["\u{feff}", heading, "Süd\n"])
     :windows_1252 => concat([heading, "S", [0xfc], "d\n"])
-    :utf16_little => concat([[0xff, 0xfe], heading.bytes.flat_map(byte => [byte, 0])])
+    :utf16_little => in_utf16(heading)
     :utf16_big => heading.bytes.flat_map(byte => [0, byte])
     :utf32 => heading.bytes.flat_map(byte => [byte, 0, 0, 0])
     :workbook => concat(["PK", [3, 4, 20, 0, 0, 0, 8, 0]])
@@ -197,8 +198,6 @@ test "a file that's named for another scan's hash doesn't pass for that scan" {
   saved = report.replace("\n", each(LineEnd.all).characters)
   expect with_line(saved, line).ends_with("\n{line.text}\n")
 }
-
-fn hash_of(contents: Str) -> Text { codec.hex(sha256.sha256(contents)) }
 
 fn compared(name: Str, scan: Str, plan_name: Str, plan: Str) -> Line {
   fit = Fit {

@@ -11,7 +11,7 @@ fn patched(at: Size, patch: [u8]) -> List<u8> {
 
 test "a scan reads back as the logger wrote it" (sample: Sample) {
   scan = sample.to_scan()
-  expect decode(file_of(scan.header, scan.rings)) == scan
+  expect decode(logger.file_of_scan(scan)) == scan
 }
 
 test "a file is a scan just if two of its rings have an echo" (sample: Sample) {

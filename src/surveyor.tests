@@ -3,7 +3,7 @@ import vectors { vec3 }
 import extra/space { Bounds }
 import ./logger { level, origin }
 import ./ring { Ring }
-import ./scan { Header, Scan }
+import ./scan { Header, Position, Scan }
 import ./surface { Point }
 
 // Scans a void with a reading at each degree. `range` gives the meters to the wall in a direction.
@@ -28,6 +28,16 @@ pub fn degrees(first: Int, last: Int) -> List<Int> {
 
 // A stope of 30 by 20 by 40 m, with the scanner off center and near the roof.
 pub const stope = Bounds { low: vec3(-10.0, -8.0, -35.0), high: vec3(20.0, 12.0, 5.0) }
+
+// Where the scanner stands in a mine's coordinates. `designer.stope_plan` is drawn around it.
+const in_mine = Position { east: 512_000_000, north: 7_250_000_000, elevation: -800_000 }
+
+pub const all_rings = degrees(0, 180)
+
+pub fn survey_stope(polar_degrees: [Int] = all_rings, position: Position = in_mine) -> Scan {
+  Scan { header, rings } = survey(polar_degrees, range_in_stope)
+  Scan { header: Header { ..header, position }, rings }
+}
 
 pub fn range_in_stope(ray: Point) -> F64 { range_to_far_side(stope, ray) }
 

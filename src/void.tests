@@ -3,7 +3,7 @@ import vectors { vec3 }
 import ./logger { Sample, level, octahedron, octahedron_with, origin, ring_at }
 import ./report
 import ./scan { Header, Position, Tilt }
-import ./surveyor { degrees, range_in_stope, range_to_far_side, stope, survey }
+import ./surveyor { degrees, range_in_stope, range_to_far_side, stope, survey, survey_stope }
 
 // Scans the stope with these pockets in its walls. A ray only enters one through its mouth.
 fn survey_with_pockets(pockets: [Bounds<F64>]) -> Scan {
@@ -33,7 +33,7 @@ test "a sphere is measured to within 0.02%" {
 }
 
 test "a box is measured to within 0.1%, even if the scanner can't look straight up or down" {
-  void = measure(survey(each(degrees(0, 180), degrees(30, 170)), range_in_stope))
+  void = measure(survey_stope(each(degrees(0, 180), degrees(30, 170)), origin))
   expect (void.volume / 24_000.0 - 1.0).abs() < 0.001
   expect is_near(void.bounds, stope, 0.002)
 }
@@ -96,7 +96,7 @@ test "rings that are all on one side of the scanner make a cone with its tip the
 }
 
 test "the box follows the scanner's position and tilt, and the volume doesn't" {
-  upright = survey(degrees(0, 180), range_in_stope)
+  upright = survey_stope(position: origin)
   position = Position { east: 500_000_000, north: 7_000_000_000, elevation: -800_000 }
   header = Header { ..upright.header, position, tilt: Tilt { ..level, roll: 90_000 } }
   void = measure(Scan { header, rings: upright.rings })
@@ -142,17 +142,9 @@ test "the neighbors of a ring with no echo are joined" {
 
 // Scans all of the stope, with no echo where `is_lost` says, given the polar angle and the step.
 fn survey_with_losses(is_lost: fn(Int, Int) -> Bool) -> Scan {
-  Scan { header, rings } = survey(degrees(0, 180), range_in_stope)
-  Scan {
-    header,
-    rings: rings.map(
-      ring => ring_at(ring.polar_angle, List.filled_by(360, i => if is_lost(ring.polar_angle, i) {
-        0
-      } else {
-        ring.readings[i]
-      }))
-    ),
-  }
+  logger.with_ranges(survey_stope(position: origin), (polar_angle, step) => {
+    if is_lost(polar_angle, step) { 0 } else { none }
+  })
 }
 
 test "a stope keeps its volume when every tenth reading has no echo" {
@@ -169,7 +161,7 @@ test "across a wide gap, a flat wall bulges into the rock, but the box doesn't" 
 }
 
 test "rings with no echo at the end of a scan are a blind spot like any other" {
-  short = measure(survey(degrees(0, 145), range_in_stope))
+  short = measure(survey_stope(degrees(0, 145), origin))
   expect short.volume.to_fixed(3) == "15852.881" and short.unseen_percent.to_fixed(1) == "20.7"
   expect measure(survey_with_losses((polar_angle, _) => polar_angle >= 1460)) == short
 }

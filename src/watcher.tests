@@ -1,4 +1,5 @@
 import system { FakeDisk, FakeLog }
+import ./engineer { volumes_in }
 import ./folders { Folders }
 import ./logger { octahedron_file }
 
@@ -36,8 +37,7 @@ test "a scan that a crash left held keeps its name, even if a new one has that t
   watcher.note(unix.Change { id: 1, kind: :closed_after_write, name: "a".bytes })
   watcher.sweep()
 
-  lines = io.read_text("report.csv").lines()[1..].map(line => line.split(',').list()[..2].join(" "))
-  expect lines == ["a 288.000", "a 36.000"]
+  expect volumes_in(io.read_text("report.csv")) == ["a 288.000", "a 36.000"]
   expect Fs.files.keys().sorted() == ["archive/a", "archive/a.2", "report.csv"]
 }
 
