@@ -14,30 +14,86 @@ import ./logger { echoless_file, file_of_scan, octahedron_file, with_ranges }
 import ./scan { Header, Scan }
 import ./surveyor { all_rings, survey_stope }
 
-const arguments = "--drop drop --archive archive --rejects rejects --report report.csv"
-
-fn on_machine(scene: fn()) {
-  scenarios.run(main, autostart: false, files: [("drop/.keep", "")], scene)
+// Runs the scene on a machine that starts with these files, and has the intake installed.
+fn on_machine(files: [(Str, [u8])] = [("drop/.keep", "")], scene: fn()) {
+  scenarios.run(main, autostart: false, files: files, scene)
 }
 
-fn start_intake() -> HostProcess {
-  process = start_command(arguments)
+const with_plans = "--plans plans --overbreak over.csv"
+
+fn command_line(options: Str = "", drop: Str = "drop", report_file: Str = "report.csv") -> Text {
+  "--drop {drop} --archive archive --rejects rejects --report {report_file} {options}"
+}
+
+fn start_intake(
+  options: Str = "",
+  drop: Str = "drop",
+  report_file: Str = "report.csv",
+) -> HostProcess {
+  process = start_command(command_line(options, drop, report_file))
   wait(100ms)
   process
 }
 
+// Makes file calls on the machine's disk, as another program would. None of them may fail.
+fn on_disk<R>(calls: fn() -> R fails io.Error) -> R {
+  main_host().run_function(() => calls() catch e { panic("{e}") })
+}
+
+fn wait_a_second() { wait(1s) }
+
+// Runs `scene`, and holds the intake just before the file operation with this number, counted from
+// now, while `act` runs. Returns what that gives, or none if the scene ends before that operation.
+fn at_operation<R>(
+  number: Int,
+  scene: concurrent fn() = wait_a_second,
+  longest_hold: Duration = 1m,
+  act: concurrent fn() -> R,
+) -> R? {
+  sim.pause_at_file_operation(number, longest_hold, scene, _ => act()).1
+}
+
+// Runs the test once for each of the scene's file operations. There have to be fewer than `limit`.
+fn at_each_operation<R>(
+  limit: Int,
+  scene: concurrent fn() = wait_a_second,
+  longest_hold: Duration = 1m,
+  act: concurrent fn() -> R,
+) -> R? {
+  number = each(1..=limit)
+  answer = at_operation(number, scene, longest_hold, act)
+  if number == limit { expect answer is none }  // So no operation was left out.
+  answer
+}
+
+// Starts an intake, and at each of its file operations in turn a second that watches "other".
+// Returns false if there are no operations left.
+fn start_two_intakes(operation_limit: Int, options: Str = "") -> Bool {
+  second = at_each_operation(
+    operation_limit,
+    scene: () => {
+      _ = start_intake(options)
+      wait(100ms)  // With plans, it takes this much longer to finish with its first scan.
+    },
+    longest_hold: 1s,  // It may be held with a lock that the second needs.
+    act: () => {
+      _ = start_intake(options, drop: "other")
+      wait(400ms)
+    },
+  )
+
+  second is not none
+}
+
 // Lists every file in a folder, with those in its subfolders.
 fn names_in(folder: Str) -> Text {
-  main_host()
-    .run_function(() => io.walk("./{folder}", _ => true) catch e { panic("{e}") })
+  on_disk(() => io.walk("./{folder}", _ => true))
     .filter(entry => entry.stat.kind is not :folder and entry.name != ".keep")
     .map(entry => entry.name)
     .join(" ")
 }
 
-fn set_mode(path: Path, mode: Int) {
-  main_host().run_function(() => file_details.chmod(path, mode) catch e { panic("{e}") })
-}
+fn set_mode(path: Path, mode: Int) { on_disk(() => file_details.chmod(path, mode)) }
 
 // Returns the name and the volume from each of the report's lines.
 fn volumes() -> List<Text> { volumes_in(read_file("report.csv") else return []) }
@@ -194,10 +250,7 @@ test "a file with a temporary name is left alone until it's renamed" with scenar
     wait(2m)
     expect names_in("drop") == "B.TMP a.cav.part c.tmp" and volumes().is_empty()
 
-    main_host().run_function(() => {
-      io.rename("drop/a.cav.part", "drop/a.cav") catch e { panic("{e}") }
-    })
-
+    on_disk(() => io.rename("drop/a.cav.part", "drop/a.cav"))
     write_file("drop/d.part.cav", octahedron_file(9000))
     wait(1s)
     expect volumes() == ["a.cav 36.000", "d.part.cav 972.000"]
@@ -222,7 +275,7 @@ test "a file that can't be read holds up no others, and is tried again" with sce
 test "a second intake on the same folder refuses to start" with scenarios {
   on_machine(() => {
     _ = start_intake()
-    second = run_command(arguments)
+    second = run_command(command_line())
     expect second.exit_code == 1 and second.stderr.contains("another intake is watching")
   })
 }
@@ -240,7 +293,7 @@ test "options that can't work are refused at the start" with scenarios {
     expect is_refused("--drop drop --archive a --rejects drop/r --report f", 2, "--rejects can't")
     expect is_refused("--drop drop --archive a --rejects r --report drop/f", 2, "--report can't")
     expect is_refused("--drop drop --archive a --rejects ./a --report f", 2, "the same folder")
-    expect is_refused("{arguments} --settle 0s", 2, "above zero")
+    expect is_refused(command_line("--settle 0s"), 2, "above zero")
     expect is_refused("--drop typo --archive a --rejects r --report f", 1, "no such file")
     expect is_refused("--drop drop --archive a --rejects r --report typo/f", 1, "no such file")
     expect is_refused("--drop drop --archive /tmp/a --rejects r --report f", 1, "folder's disk")
@@ -249,9 +302,7 @@ test "options that can't work are refused at the start" with scenarios {
   })
 }
 
-fn link(target: Path, at: Path) {
-  main_host().run_function(() => file_details.make_symlink(target, at) catch e { panic("{e}") })
-}
+fn link(target: Path, at: Path) { on_disk(() => file_details.make_symlink(target, at)) }
 
 test "a report that's a link to a new file in the drop folder is refused" with scenarios {
   on_machine(() => {
@@ -294,7 +345,7 @@ test "no link gets a layout that can't work past the start, even if its target i
 test "the intake stops if the drop folder is removed" with scenarios {
   on_machine(() => {
     intake = start_intake()
-    main_host().run_function(() => io.remove_tree("drop") catch e { panic("{e}") })
+    on_disk(() => io.remove_tree("drop"))
     expect intake.wait_for_exit(5s) == 1
   })
 }
@@ -332,32 +383,27 @@ test "through a kill, a power failure or a failing disk, each scan is reported o
     ("drop/c", octahedron_file(6000)),
   ]
 
-  scenarios.run(
-    main,
-    autostart: false,
-    files: files.map(((name, bytes)) => (name[..], bytes[..])),
-    () => {
-      use_each_disk()
-      simulate(() => {
-        intake = start_command(arguments)
-        wait(1s)
-        intake.signal(:kill)
-      })
+  on_machine(files.map(((name, bytes)) => (name[..], bytes[..])), () => {
+    use_each_disk()
+    simulate(() => {
+      intake = start_intake()
+      wait(1s)
+      intake.signal(:kill)
+    })
 
+    expect_nothing_lost()
+
+    // What the next run builds on has to survive a power failure too. That may undo a move whose
+    // sync failed, and then the run after it moves the file again.
+    for _ in 0..2 {
+      _ = start_intake()
+      wait(1s)  // Each simulated sync takes several milliseconds.
+      expect names_in("drop") == ""
+      power_loss()
       expect_nothing_lost()
-
-      // What the next run builds on has to survive a power failure too. That may undo a move whose
-      // sync failed, and then the run after it moves the file again.
-      for _ in 0..2 {
-        _ = start_intake()
-        wait(1s)  // Each simulated sync takes several milliseconds.
-        expect names_in("drop") == ""
-        power_loss()
-        expect_nothing_lost()
-        expect volumes().sorted() == ["a 36.000", "c 288.000"]
-      }
-    },
-  )
+      expect volumes().sorted() == ["a 36.000", "c 288.000"]
+    }
+  })
 }
 
 test "a scan that takes another's name at any moment is still reported" with scenarios {
@@ -365,17 +411,7 @@ test "a scan that takes another's name at any moment is still reported" with sce
     _ = start_intake()
     write_file("drop/.next", octahedron_file(6000))
     write_file("drop/a", octahedron_file(3000))
-    operation = each(1..=80)
-    (_, replaced) = sim.pause_at_file_operation(
-      operation,
-      1m,
-      () => wait(1s),
-      _ => {
-        main_host().run_function(() => io.rename("drop/.next", "drop/a") catch e { panic("{e}") })
-      },
-    )
-
-    if operation == 80 { expect replaced is none }  // So no operation was left out.
+    replaced = at_each_operation(80, () => on_disk(() => io.rename("drop/.next", "drop/a")))
     if replaced is none { return }
     wait(5s)
     expect names_in("drop") == "" and volumes().count(line => line.ends_with(" 288.000")) == 1
@@ -390,7 +426,7 @@ test "a scan that takes another's name at any moment is still reported" with sce
 fn expect_archive_is_reported() {
   for name in names_in("archive").words() {
     // `read_file_bytes` only finds a file under one of its names, and a share may leave it two.
-    contents = main_host().run_function(() => io.read("archive/{name}") catch e { panic("{e}") })
+    contents = on_disk(() => io.read("archive/{name}"))
     expect (read_file("report.csv") else "").contains(hash_of(contents))
   }
 
@@ -407,7 +443,7 @@ test "first_rename is the operation that takes a scan from its name" with scenar
     write_file("drop/.next", octahedron_file(6000))
     write_file("drop/a", octahedron_file(3000))
     operation = first_rename + each(0, 1)
-    (_, names) = sim.pause_at_file_operation(operation, 1m, () => wait(1s), _ => names_in("drop"))
+    names = at_operation(operation, () => names_in("drop"))
     expect names == if operation == first_rename { ".next a" } else { ".cavity-intake/a .next" }
   })
 }
@@ -415,27 +451,19 @@ test "first_rename is the operation that takes a scan from its name" with scenar
 // As `cp -p` would, from a logger whose clock isn't set. Scans that were made with the same
 // settings have the same size, so the file's Stat doesn't change.
 fn rewrite_in_place(path: Path, contents: [u8]) {
-  before = io.stat(path) else fail io.error(path, :missing)
-  io.open_to_write(path).write_at(0, contents)
-  file_details.set_times(path, before.modified, before.modified)
-  expect io.stat(path) == before
+  on_disk(() => {
+    before = io.stat(path) else fail io.error(path, :missing)
+    io.open_to_write(path).write_at(0, contents)
+    file_details.set_times(path, before.modified, before.modified)
+    expect io.stat(path) == before
+  })
 }
 
 test "a scan that's rewritten in place isn't archived under the old one's line" with scenarios {
   on_machine(() => {
     _ = start_intake()
     write_file("drop/a", octahedron_file(3000))
-    _ = sim.pause_at_file_operation(
-      first_rename,
-      1m,
-      () => wait(1s),
-      _ => {
-        main_host().run_function(() => {
-          rewrite_in_place("drop/a", octahedron_file(6000)) catch e { panic("{e}") }
-        })
-      },
-    )
-
+    _ = at_operation(first_rename, () => rewrite_in_place("drop/a", octahedron_file(6000)))
     wait(5s)
     expect read_file_bytes("archive/a") == octahedron_file(6000)
     expect volumes() == ["a 36.000", "a 288.000"]
@@ -447,22 +475,12 @@ test "whenever a scan or a damaged file is rewritten, what leaves is what was ju
   on_machine(() => {
     _ = start_intake()
     write_file("drop/a", each(octahedron_file(3000), miscounted_file()))
-    operation = each(1..=80)
-    (_, is_rewritten) = sim.pause_at_file_operation(
-      operation,
-      1m,
-      () => wait(1s),
-      _ => {
-        if read_file_bytes("drop/a") is none { return false }
-        main_host().run_function(() => {
-          rewrite_in_place("drop/a", octahedron_file(6000)) catch e { panic("{e}") }
-        })
+    is_rewritten = at_each_operation(80, () => {
+      if read_file_bytes("drop/a") is none { return false }
+      rewrite_in_place("drop/a", octahedron_file(6000))
+      true
+    })
 
-        true
-      },
-    )
-
-    if operation == 80 { expect is_rewritten is none }
     if is_rewritten != true { return }
     wait(5s)
     expect_archive_is_reported()
@@ -474,15 +492,7 @@ test "a scan that's renamed just after it gets its line doesn't get another" wit
   on_machine(() => {
     _ = start_intake()
     write_file("drop/a.new", octahedron_file(3000))
-    _ = sim.pause_at_file_operation(
-      first_rename,
-      1m,
-      () => wait(1s),
-      _ => {
-        main_host().run_function(() => io.rename("drop/a.new", "drop/a") catch e { panic("{e}") })
-      },
-    )
-
+    _ = at_operation(first_rename, () => on_disk(() => io.rename("drop/a.new", "drop/a")))
     wait(5s)
     expect names_in("archive") == "a" and volumes() == ["a.new 36.000"]
   })
@@ -496,17 +506,10 @@ test "a scan that takes another's name is reported once, through a kill or a pow
     write_file("drop/.next", octahedron_file(6000))
     write_file("drop/a", octahedron_file(3000))
     operation = first_rename + each(-40, -25, -10, -2, -1, 0, 1, 2, 10)
-    _ = simulate(only: [:crash, :power_loss], () => {
-      sim.pause_at_file_operation(
-        operation,
-        1m,
-        () => wait(1s),
-        _ => {
-          // The logger is on the same machine, so a power failure can stop it too.
-          main_host().run_function(() => io.rename("drop/.next", "drop/a") catch _ {})
-        },
-      )
-    })
+    _ = simulate(only: [:crash, :power_loss], () => at_operation(operation, () => {
+      // The logger is on the same machine, so a power failure can stop it too.
+      main_host().run_function(() => io.rename("drop/.next", "drop/a") catch _ {})
+    }))
 
     intake.signal(:kill)
     expect_archive_is_reported()
@@ -526,32 +529,13 @@ test "two intakes can share a report and an archive" with scenarios {
   on_machine(() => {
     write_file("drop/a", octahedron_file(3000))
     write_file("other/a", octahedron_file(6000))
-    operation = each(1..=160)
-    (_, second) = sim.pause_at_file_operation(
-      operation,
-      1s,
-      () => start_intake(),
-      _ => {
-        _ = start_command(arguments.replace("--drop drop", "--drop other"))
-        wait(500ms)
-      },
-    )
-
-    if operation == 160 { expect second is none }
-    if second is none { return }
+    if not start_two_intakes(160) { return }
     wait(5s)
     expect volumes().sorted() == ["a 288.000", "a 36.000"] and names_in("archive") == "a a.2"
   })
 }
 
-const with_plans = "{arguments} --plans plans --overbreak over.csv"
 const p_figures = "80.000,36.000,3.333,47.333,4.2,59.2,0.0"
-
-fn start_with_plans(options: Str = "") -> HostProcess {
-  process = start_command("{with_plans} {options}")
-  wait(200ms)
-  process
-}
 
 fn drop_small_scan(name: Str) {
   write_file("drop/{name}", octahedron_file(3000))
@@ -570,7 +554,7 @@ fn compared() -> Text? {
 test "a scan that a plan fits gets a line in both reports" with scenarios {
   on_machine(() => {
     write_file("plans/p.obj", p_obj)
-    intake = start_with_plans()
+    intake = start_intake(with_plans)
     expect compared() == ""
 
     drop_small_scan("a.cav")
@@ -582,7 +566,7 @@ test "a scan that a plan fits gets a line in both reports" with scenarios {
     ]
 
     write_file("other/a.cav", octahedron_file(3000))
-    _ = start_command("--drop other --archive archive --rejects rejects --report plain.csv")
+    _ = start_intake(drop: "other", report_file: "plain.csv")
     wait(1s)
     expect volumes() == ["a.cav 36.000"] and read_file("report.csv") == read_file("plain.csv")
   })
@@ -592,7 +576,7 @@ test "overbreak is a share of the plan, so it may be over 100%" with scenarios {
   on_machine(() => {
     inner = designer.file_of(designer.block(vec3(0.5, -0.5, -1.0), vec3(1.5, 0.5, 1.0)))
     write_file("plans/p.obj", inner)
-    _ = start_with_plans()
+    _ = start_intake(with_plans)
     drop_small_scan("a.cav")
     expect compared() == line_of("a.cav,p.obj,2.000,36.000,34.000,0.000,1700.0,0.0,0.0", inner)
   })
@@ -603,7 +587,7 @@ test "a scan that no plan fits is archived, and can be dropped again for a late 
   on_machine(() => {
     beside = designer.block(vec3(2.0, -2.0, -2.0), vec3(6.0, 2.0, 3.0))
     write_file("plans/n.obj", designer.file_of(beside))
-    intake = start_with_plans()
+    intake = start_intake(with_plans)
     drop_small_scan("a.cav")
     expect volumes() == ["a.cav 36.000"] and names_in("archive") == "a.cav" and compared() == ""
     expect intake.stderr().lines()[1..]
@@ -619,7 +603,7 @@ test "a scan that no plan fits is archived, and can be dropped again for a late 
 test "a scan only gets another overbreak line for a revised plan" with scenarios {
   on_machine(() => {
     write_file("plans/p.obj", p_obj)
-    intake = start_with_plans()
+    intake = start_intake(with_plans)
     drop_small_scan("a.cav")
     saved = (read_file("over.csv") else "").replace(",", ";").replace("\n", "\r\n")
     write_file("over.csv", saved)
@@ -629,8 +613,7 @@ test "a scan only gets another overbreak line for a revised plan" with scenarios
 
     // The plan keeps its size and its time.
     revised = p_obj.replace(" -2\n", " -3\n")
-    main_host()
-      .run_function(() => rewrite_in_place("plans/p.obj", revised) catch e { panic("{e}") })
+    rewrite_in_place("plans/p.obj", revised)
     drop_small_scan("c.cav")
     expect read_file("over.csv")
       == saved + line_of("c.cav,p.obj,96.000,36.000,2.667,62.667,2.8,65.3,0.0", revised)
@@ -646,7 +629,7 @@ test "spoiled plans are skipped, and a damaged scan adds nothing to either repor
     write_file("plans/b.obj", p_obj.replace("f 4 1 5 8", "f 8 5 1 4"))
     write_file("plans/c.obj", p_obj.replace("f 4 1 5 8", "f 4 1 5 9"))
     write_file("plans/d.obj", p_obj.replace("v 2 2 3", "v nan 2 3"))
-    intake = start_with_plans()
+    intake = start_intake(with_plans)
     drop_small_scan("a.cav")
     expect intake.stderr().lines()[1..5].map(line => line.trim_suffix("; skipped as a plan")) == [
       `"a.obj": it isn't closed, as no face goes back from corner 4 to 1`,
@@ -666,7 +649,7 @@ test "a plan whose faces narrow to a ridge is used, so long as it's closed" with
   on_machine(() => {
     write_file("plans/open.obj", wedge_obj.replace("f 4 1 5 8\n", ""))
     write_file("plans/w.obj", wedge_obj)
-    intake = start_with_plans(each("", "--despike"))
+    intake = start_intake("{with_plans} {each("", "--despike")}")
     drop_small_scan("a.cav")
     expect compared() == line_of("a.cav,w.obj,40.000,36.000,11.257,15.257,28.1,38.1,0.0", wedge_obj)
     expect intake.stderr().lines()[1]
@@ -694,10 +677,10 @@ test "options about plans that can't work are refused at the start" with scenari
     ]
 
     for (options, exit_code, message) in cases {
-      expect is_refused("{arguments} {options}", exit_code, message)
+      expect is_refused(command_line(options), exit_code, message)
     }
 
-    expect is_refused(with_plans.replace("report.csv", "plans/p.obj"), 2, "one of the plans")
+    expect is_refused(command_line(with_plans, report_file: "plans/p.obj"), 2, "one of the plans")
     expect names_in("drop") == "a" and read_file("plans/p.obj") == p_obj and read_file("f") is none
   })
 }
@@ -715,7 +698,7 @@ test "no link gets the overbreak report into the drop folder or onto the report"
     link(target, "./{name}")
     if each(false, true) { write_file("{target.display()}", "") }
     write_file("drop/a", octahedron_file(3000))
-    expect start_with_plans().wait_for_exit(1s) == 2
+    expect start_intake(with_plans).wait_for_exit(1s) == 2
     expect read_file_bytes("drop/a") == octahedron_file(3000)
   })
 }
@@ -723,7 +706,7 @@ test "no link gets the overbreak report into the drop folder or onto the report"
 test "a scan waits while the overbreak report is in UTF-16" with scenarios {
   on_machine(() => {
     write_file("plans/p.obj", p_obj)
-    intake = start_with_plans()
+    intake = start_intake(with_plans)
     saved = in_utf16(report.overbreak_heading)
     write_file("over.csv", saved)
     drop_small_scan("a.cav")
@@ -741,7 +724,7 @@ test "a scan waits while any plan or their folder can't be read" with scenarios 
   on_machine(() => {
     write_file("plans/p.obj", p_obj)
     write_file("plans/far.obj", designer.file_of(designer.cube(50.0, 60.0)))
-    _ = start_with_plans()
+    _ = start_intake(with_plans)
     paths: List<Path> = ["plans", "plans/p.obj", "plans/far.obj"]
     path = each(paths)
     set_mode(path, 0)
@@ -759,9 +742,9 @@ test "through a kill, a power failure or a failing disk, a scan gets one line in
     with scenarios {
   scan = octahedron_file(3000)
   files: List<(Str, [u8])> = [("drop/a", scan), ("plans/p.obj", p_obj.bytes)]
-  scenarios.run(main, autostart: false, files: files, () => {
+  on_machine(files, () => {
     simulate(() => {
-      intake = start_command(with_plans)
+      intake = start_intake(with_plans)
       wait(1s)
       intake.signal(:kill)
     })
@@ -769,7 +752,7 @@ test "through a kill, a power failure or a failing disk, a scan gets one line in
     line = line_of("a,p.obj,{p_figures}", p_obj)
     if not is_in_drop_folder("a", scan) { expect volumes() == ["a 36.000"] and compared() == line }
 
-    _ = start_with_plans()
+    _ = start_intake(with_plans)
     wait(1s)
     expect names_in("drop") == ""
     power_loss()
@@ -783,19 +766,7 @@ test "two intakes can share the plans and both reports, and be given the same sc
     write_file("drop/a", octahedron_file(3000))
     write_file("other/a", octahedron_file(3000))
     write_file("other/0", octahedron_file(6000))
-    operation = each(1..=280)
-    (_, second) = sim.pause_at_file_operation(
-      operation,
-      1s,
-      () => start_with_plans(),
-      _ => {
-        _ = start_command(with_plans.replace("--drop drop", "--drop other"))
-        wait(500ms)
-      },
-    )
-
-    if operation == 280 { expect second is none }
-    if second is none { return }
+    if not start_two_intakes(280, with_plans) { return }
     wait(5s)
     expect volumes().sorted() == ["0 288.000", "a 36.000"] and names_in("archive") == "0 a a.2"
     expect (compared() else "").lines().map(line => line.split(',').list()[..4].join(" ")).sorted()
@@ -821,7 +792,7 @@ const stope_plan = designer.stope_plan(east: 2.0)
 // Takes in one scan. Returns its line in the log, and the box in the report.
 fn log_and_box(contents: [u8], options: Str = "--despike") -> (Text, Text) {
   write_file("drop/a", contents)
-  intake = start_command("{arguments} {options}")
+  intake = start_intake(options)
   wait(1s)
   expect read_file_bytes("archive/a") == contents
 
@@ -891,7 +862,7 @@ test "with --despike, dust doesn't show as underbreak" with scenarios {
 
   on_machine(() => {
     write_file("plans/p.obj", designer.file_of(stope_plan))
-    (line, _) = log_and_box(file_of_scan(dusty), "--plans plans --overbreak over.csv {option}")
+    (line, _) = log_and_box(file_of_scan(dusty), "{with_plans} {option}")
     expect line.starts_with("{figures.cut(',').0} m3; {logged}")
     cells = (compared() else "").split(',').list()
     expect cells.size == 11 and cells[..9].join(",") == "a,p.obj,24000.000,{figures}"
@@ -906,7 +877,7 @@ test "--despike doesn't change where a file goes" with scenarios {
     write_file("drop/a", logger.file_of(header, rings))
     write_file("drop/b", miscounted_file())
     write_file("drop/c", echoless_file())
-    intake = start_command("{arguments} --despike")
+    intake = start_intake("--despike")
     wait(1s)
     expect (names_in("archive"), names_in("rejects")) == ("a", "b c")
     expect intake.stderr().count("strays") == 1 and intake.stderr().contains("strays: 0;")
@@ -918,7 +889,7 @@ test "a scan that was reported without --despike keeps its line" with scenarios 
     write_file("drop/a", small_scan_with([(6, 400)]))
     start_intake().signal(:kill)
     write_file("drop/b", small_scan_with([(6, 400)]))
-    intake = start_command("{arguments} --despike")
+    intake = start_intake("--despike")
     wait(1s)
     expect volumes() == ["a 46.200"]
       and intake.stderr().lines()[1..]
@@ -938,7 +909,7 @@ fn comparisons() -> List<Text> {
 fn compare_stope_with(plans: [(Str, List<Face>)]) -> Text {
   for (name, faces) in plans { write_file("plans/{name}", designer.file_of(faces)) }
   write_file("drop/a", file_of_scan(survey_stope()))
-  intake = start_with_plans()
+  intake = start_intake(with_plans)
   wait(1s)
   expect volumes() == ["a 23986.834"] and names_in("archive") == "a"
   intake.stderr()
@@ -1010,10 +981,10 @@ test "a plan whose hollows overlap is skipped" with scenarios {
 
 // Holds a file open for writing while `meanwhile` runs, and then gives it the whole of its text.
 fn finish_after(path: Path, whole: Str, meanwhile: fn()) {
-  main_host().run_function(() => {
-    file = io.open_to_write(path) catch e { panic("{e}") }
+  on_disk(() => {
+    file = io.open_to_write(path)
     meanwhile()
-    file.write_at(0, whole) catch e { panic("{e}") }
+    file.write_at(0, whole)
   })
 }
 
@@ -1028,7 +999,7 @@ test "a scan waits while a plan is still being copied" with scenarios {
   on_machine(() => {
     write_file("plans/p.obj", designer.file_of(first[..face_count]))
     if has_older { write_file("plans/older.obj", designer.file_of(stope_plan)) }
-    intake = start_with_plans()
+    intake = start_intake(with_plans)
     finish_after("plans/p.obj", whole, () => {
       write_file("drop/a", file_of_scan(survey_stope()))
       wait(35s)
@@ -1049,23 +1020,20 @@ test "whenever a copy over a plan begins or ends, the line is from the whole pla
 
   // The intake stands still for 2 seconds, and the copy either ends or begins in that time.
   (start, duration) = each((0s, 1s), (1s, 5s))
-  operation = each(1..=140)
   on_machine(() => {
     write_file("plans/p.obj", whole)
-    _ = start_with_plans()
+    _ = start_intake(with_plans)
     write_file("drop/a", octahedron_file(3000))
-    (_, paused) = sim.pause_at_file_operation(
-      operation,
-      1m,
-      () => {
+    _ = at_each_operation(
+      140,
+      scene: () => {
         wait(start)
         write_file("plans/p.obj", designer.file_of(first))
         finish_after("plans/p.obj", whole, () => wait(duration))
       },
-      _ => wait(2s),
+      act: () => wait(2s),
     )
 
-    if operation == 140 { expect paused is none }  // So no operation was left out.
     wait(35s)
     expect names_in("archive") == "a" and comparisons() == ["p.obj 72.000 4.000 40.000"]
   })
@@ -1083,7 +1051,7 @@ test "rings that are missing from a file count as unseen, in both reports" with 
   contents = file_of_scan(survey_stope(polar_degrees))
   on_machine(() => {
     write_file("plans/p.obj", designer.file_of(stope_plan))
-    (line, _) = log_and_box(contents, "--plans plans --overbreak over.csv")
+    (line, _) = log_and_box(contents, with_plans)
     expect line.starts_with("{volume} m3; {unseen}% unseen")
     cells = (compared() else "").split(',').list()
     expect cells.size == 11 and (cells[3], cells[8]) == (volume, unseen)
