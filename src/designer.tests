@@ -60,6 +60,10 @@ pub fn file_of(faces: [Face]) -> Text {
 
 pub fn inside_out(faces: [Face]) -> List<Face> { faces.map(face => face.reversed()) }
 
+pub fn moved(faces: [Face], east: F64, north: F64, up: F64) -> List<Face> {
+  faces.map(face => face.map(corner => corner + vec3(east, north, up)))
+}
+
 // Upright walls around an outline of east and north, which goes counterclockwise.
 pub fn prism(outline: [(F64, F64)], floor: F64, roof: F64) -> List<Face> {
   low = outline.map(((east, north)) => vec3(east, north, floor))

@@ -56,6 +56,13 @@ pub fn echoless_file() -> List<u8> {
   file_of(header, [ring_at(0, [0; 4]), rings[1], ring_at(1800, [0; 4])])
 }
 
+// The file of that octahedron, with a trailer that says it has four rings.
+pub fn miscounted_file() -> List<u8> {
+  var contents = octahedron_file(3000)
+  contents[contents.size - 4] += 1
+  contents
+}
+
 // The scan with any range that `changed` gives, by the ring's polar angle and the reading's step.
 pub fn with_ranges(scan: Scan, changed: fn(Int, Int) -> u32?) -> Scan {
   rings = scan.rings.map(ring => {

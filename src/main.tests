@@ -2,68 +2,25 @@
 import csv
 import file_details
 import io
-import sim
 import vectors { vec3 }
 import server/scenarios {
-  HostProcess, main_host, power_loss, read_file, read_file_bytes, run_command, start_command, wait,
-  write_file,
+  main_host, power_loss, read_file, read_file_bytes, run_command, wait, write_file,
 }
-import ./designer { Face, block, cut, inside_out, p_obj, wedge_obj }
-import ./engineer { hash_of, in_utf16, volumes_in }
-import ./logger { echoless_file, file_of_scan, octahedron_file, with_ranges }
+import ./designer { Face, block, cut, inside_out, moved, p_obj, wedge_obj }
+import ./engineer { hash_of, in_utf16 }
+import ./logger { echoless_file, file_of_scan, miscounted_file, octahedron_file, with_ranges }
 import ./scan { Header, Scan }
 import ./surveyor { all_rings, survey_stope }
+import ./scenes/pauses { at_each_operation, at_operation }
+import ./scenes/site {
+  command_line, drop_and_wait, finish_after, names_in, on_disk, overbreak_text, p_figures,
+  plan_figures, rewrite_in_place, set_mode, start_intake, take_in_alone, volumes, with_hashes,
+  with_plans,
+}
 
 // Runs the scene on a machine that starts with these files, and has the intake installed.
-fn on_machine(files: [(Str, [u8])] = [("drop/.keep", "")], scene: fn()) {
+pub fn on_machine(files: [(Str, [u8])] = [("drop/.keep", "")], scene: fn()) {
   scenarios.run(main, autostart: false, files: files, scene)
-}
-
-const with_plans = "--plans plans --overbreak over.csv"
-
-fn command_line(options: Str = "", drop: Str = "drop", report_file: Str = "report.csv") -> Text {
-  "--drop {drop} --archive archive --rejects rejects --report {report_file} {options}"
-}
-
-fn start_intake(
-  options: Str = "",
-  drop: Str = "drop",
-  report_file: Str = "report.csv",
-) -> HostProcess {
-  process = start_command(command_line(options, drop, report_file))
-  wait(100ms)
-  process
-}
-
-// Makes file calls on the machine's disk, as another program would. None of them may fail.
-fn on_disk<R>(calls: fn() -> R fails io.Error) -> R {
-  main_host().run_function(() => calls() catch e { panic("{e}") })
-}
-
-fn wait_a_second() { wait(1s) }
-
-// Runs `scene`, and holds the intake just before the file operation with this number, counted from
-// now, while `act` runs. Returns what that gives, or none if the scene ends before that operation.
-fn at_operation<R>(
-  number: Int,
-  scene: concurrent fn() = wait_a_second,
-  longest_hold: Duration = 1m,
-  act: concurrent fn() -> R,
-) -> R? {
-  sim.pause_at_file_operation(number, longest_hold, scene, _ => act()).1
-}
-
-// Runs the test once for each of the scene's file operations. There have to be fewer than `limit`.
-fn at_each_operation<R>(
-  limit: Int,
-  scene: concurrent fn() = wait_a_second,
-  longest_hold: Duration = 1m,
-  act: concurrent fn() -> R,
-) -> R? {
-  number = each(1..=limit)
-  answer = at_operation(number, scene, longest_hold, act)
-  if number == limit { expect answer is none }  // So no operation was left out.
-  answer
 }
 
 // Starts an intake, and at each of its file operations in turn a second that watches "other".
@@ -83,25 +40,6 @@ fn start_two_intakes(operation_limit: Int, options: Str = "") -> Bool {
   )
 
   second is not none
-}
-
-// Lists every file in a folder, with those in its subfolders.
-fn names_in(folder: Str) -> Text {
-  on_disk(() => io.walk("./{folder}", _ => true))
-    .filter(entry => entry.stat.kind is not :folder and entry.name != ".keep")
-    .map(entry => entry.name)
-    .join(" ")
-}
-
-fn set_mode(path: Path, mode: Int) { on_disk(() => file_details.chmod(path, mode)) }
-
-// Returns the name and the volume from each of the report's lines.
-fn volumes() -> List<Text> { volumes_in(read_file("report.csv") else return []) }
-
-fn miscounted_file() -> List<u8> {
-  var contents = octahedron_file(3000)
-  contents[contents.size - 4] += 1
-  contents
 }
 
 test "files that were waiting are taken in at the start, and later ones as they arrive"
@@ -448,17 +386,6 @@ test "first_rename is the operation that takes a scan from its name" with scenar
   })
 }
 
-// As `cp -p` would, from a logger whose clock isn't set. Scans that were made with the same
-// settings have the same size, so the file's Stat doesn't change.
-fn rewrite_in_place(path: Path, contents: [u8]) {
-  on_disk(() => {
-    before = io.stat(path) else fail io.error(path, :missing)
-    io.open_to_write(path).write_at(0, contents)
-    file_details.set_times(path, before.modified, before.modified)
-    expect io.stat(path) == before
-  })
-}
-
 test "a scan that's rewritten in place isn't archived under the old one's line" with scenarios {
   on_machine(() => {
     _ = start_intake()
@@ -535,30 +462,14 @@ test "two intakes can share a report and an archive" with scenarios {
   })
 }
 
-const p_figures = "80.000,36.000,3.333,47.333,4.2,59.2,0.0"
-
-fn drop_small_scan(name: Str) {
-  write_file("drop/{name}", octahedron_file(3000))
-  wait(1s)
-}
-
-// The small scan's line in the overbreak report, given all that comes before the hashes.
-fn line_of(start: Str, plan: Str) -> Text {
-  "{start},{hash_of(octahedron_file(3000))},{hash_of(plan)}\n"
-}
-
-fn compared() -> Text? {
-  (try read_file("over.csv")).strip_prefix(report.overbreak_heading)
-}
-
 test "a scan that a plan fits gets a line in both reports" with scenarios {
   on_machine(() => {
     write_file("plans/p.obj", p_obj)
     intake = start_intake(with_plans)
-    expect compared() == ""
+    expect overbreak_text() == ""
 
-    drop_small_scan("a.cav")
-    expect compared() == line_of("a.cav,p.obj,{p_figures}", p_obj)
+    drop_and_wait("a.cav", octahedron_file(3000))
+    expect overbreak_text() == with_hashes("a.cav,p.obj,{p_figures}", p_obj)
     expect names_in("archive") == "a.cav" and read_file("plans/p.obj") == p_obj
     expect intake.stderr().lines()[1..] == [
       `"a.cav": 36.000 m3; 0.0% unseen; plan p.obj of 80.000 m3; `
@@ -577,8 +488,9 @@ test "overbreak is a share of the plan, so it may be over 100%" with scenarios {
     inner = designer.file_of(designer.block(vec3(0.5, -0.5, -1.0), vec3(1.5, 0.5, 1.0)))
     write_file("plans/p.obj", inner)
     _ = start_intake(with_plans)
-    drop_small_scan("a.cav")
-    expect compared() == line_of("a.cav,p.obj,2.000,36.000,34.000,0.000,1700.0,0.0,0.0", inner)
+    drop_and_wait("a.cav", octahedron_file(3000))
+    expect overbreak_text()
+      == with_hashes("a.cav,p.obj,2.000,36.000,34.000,0.000,1700.0,0.0,0.0", inner)
   })
 }
 
@@ -588,14 +500,16 @@ test "a scan that no plan fits is archived, and can be dropped again for a late 
     beside = designer.block(vec3(2.0, -2.0, -2.0), vec3(6.0, 2.0, 3.0))
     write_file("plans/n.obj", designer.file_of(beside))
     intake = start_intake(with_plans)
-    drop_small_scan("a.cav")
-    expect volumes() == ["a.cav 36.000"] and names_in("archive") == "a.cav" and compared() == ""
+    drop_and_wait("a.cav", octahedron_file(3000))
+    expect volumes() == ["a.cav 36.000"]
+      and names_in("archive") == "a.cav"
+      and overbreak_text() == ""
     expect intake.stderr().lines()[1..]
       == [`"a.cav": 36.000 m3; 0.0% unseen; no plan fits; archived as a.cav`]
 
     for name in ["p.obj", "Q.OBJ"] { write_file("plans/{name}", p_obj) }
-    drop_small_scan("a.cav")
-    expect compared() == line_of("a.cav,Q.OBJ,{p_figures}", p_obj)
+    drop_and_wait("a.cav", octahedron_file(3000))
+    expect overbreak_text() == with_hashes("a.cav,Q.OBJ,{p_figures}", p_obj)
     expect volumes() == ["a.cav 36.000"] and names_in("archive") == "a.cav a.cav.2"
   })
 }
@@ -604,19 +518,19 @@ test "a scan only gets another overbreak line for a revised plan" with scenarios
   on_machine(() => {
     write_file("plans/p.obj", p_obj)
     intake = start_intake(with_plans)
-    drop_small_scan("a.cav")
+    drop_and_wait("a.cav", octahedron_file(3000))
     saved = (read_file("over.csv") else "").replace(",", ";").replace("\n", "\r\n")
     write_file("over.csv", saved)
-    drop_small_scan("b.cav")
+    drop_and_wait("b.cav", octahedron_file(3000))
     expect read_file("over.csv") == saved
     expect intake.stderr().ends_with("already in the overbreak report; archived as b.cav\n")
 
     // The plan keeps its size and its time.
     revised = p_obj.replace(" -2\n", " -3\n")
     rewrite_in_place("plans/p.obj", revised)
-    drop_small_scan("c.cav")
+    drop_and_wait("c.cav", octahedron_file(3000))
     expect read_file("over.csv")
-      == saved + line_of("c.cav,p.obj,96.000,36.000,2.667,62.667,2.8,65.3,0.0", revised)
+      == saved + with_hashes("c.cav,p.obj,96.000,36.000,2.667,62.667,2.8,65.3,0.0", revised)
     expect volumes() == ["a.cav 36.000"] and names_in("archive") == "a.cav b.cav c.cav"
   })
 }
@@ -630,7 +544,7 @@ test "spoiled plans are skipped, and a damaged scan adds nothing to either repor
     write_file("plans/c.obj", p_obj.replace("f 4 1 5 8", "f 4 1 5 9"))
     write_file("plans/d.obj", p_obj.replace("v 2 2 3", "v nan 2 3"))
     intake = start_intake(with_plans)
-    drop_small_scan("a.cav")
+    drop_and_wait("a.cav", octahedron_file(3000))
     expect intake.stderr().lines()[1..5].map(line => line.trim_suffix("; skipped as a plan")) == [
       `"a.obj": it isn't closed, as no face goes back from corner 4 to 1`,
       `"b.obj": it isn't closed, as two faces go from corner 8 to 5`,
@@ -641,7 +555,8 @@ test "spoiled plans are skipped, and a damaged scan adds nothing to either repor
     write_file("drop/b.cav", miscounted_file())
     wait(1s)
     expect names_in("rejects") == "b.cav" and not intake.stderr().contains("notes.txt")
-    expect volumes() == ["a.cav 36.000"] and compared() == line_of("a.cav,p.obj,{p_figures}", p_obj)
+    expect volumes() == ["a.cav 36.000"]
+      and overbreak_text() == with_hashes("a.cav,p.obj,{p_figures}", p_obj)
   })
 }
 
@@ -650,8 +565,9 @@ test "a plan whose faces narrow to a ridge is used, so long as it's closed" with
     write_file("plans/open.obj", wedge_obj.replace("f 4 1 5 8\n", ""))
     write_file("plans/w.obj", wedge_obj)
     intake = start_intake("{with_plans} {each("", "--despike")}")
-    drop_small_scan("a.cav")
-    expect compared() == line_of("a.cav,w.obj,40.000,36.000,11.257,15.257,28.1,38.1,0.0", wedge_obj)
+    drop_and_wait("a.cav", octahedron_file(3000))
+    expect overbreak_text()
+      == with_hashes("a.cav,w.obj,40.000,36.000,11.257,15.257,28.1,38.1,0.0", wedge_obj)
     expect intake.stderr().lines()[1]
       == `"open.obj": it isn't closed, as no face goes back from corner 4 to 1; skipped as a plan`
   })
@@ -709,14 +625,14 @@ test "a scan waits while the overbreak report is in UTF-16" with scenarios {
     intake = start_intake(with_plans)
     saved = in_utf16(report.overbreak_heading)
     write_file("over.csv", saved)
-    drop_small_scan("a.cav")
+    drop_and_wait("a.cav", octahedron_file(3000))
     expect names_in("drop") == "a.cav" and read_file_bytes("over.csv") == saved
     expect intake.stderr().contains("the overbreak report; save it as CSV in UTF-8")
 
     write_file("over.csv", report.overbreak_heading)
     wait(33s)
     expect names_in("archive") == "a.cav" and volumes() == ["a.cav 36.000"]
-    expect compared() == line_of("a.cav,p.obj,{p_figures}", p_obj)
+    expect overbreak_text() == with_hashes("a.cav,p.obj,{p_figures}", p_obj)
   })
 }
 
@@ -728,13 +644,13 @@ test "a scan waits while any plan or their folder can't be read" with scenarios 
     paths: List<Path> = ["plans", "plans/p.obj", "plans/far.obj"]
     path = each(paths)
     set_mode(path, 0)
-    drop_small_scan("a.cav")
-    expect names_in("drop") == "a.cav" and compared() == ""
+    drop_and_wait("a.cav", octahedron_file(3000))
+    expect names_in("drop") == "a.cav" and overbreak_text() == ""
 
     set_mode(path, 0o755)
     wait(33s)
     expect names_in("archive") == "a.cav" and volumes() == ["a.cav 36.000"]
-    expect compared() == line_of("a.cav,p.obj,{p_figures}", p_obj)
+    expect overbreak_text() == with_hashes("a.cav,p.obj,{p_figures}", p_obj)
   })
 }
 
@@ -749,14 +665,16 @@ test "through a kill, a power failure or a failing disk, a scan gets one line in
       intake.signal(:kill)
     })
 
-    line = line_of("a,p.obj,{p_figures}", p_obj)
-    if not is_in_drop_folder("a", scan) { expect volumes() == ["a 36.000"] and compared() == line }
+    line = with_hashes("a,p.obj,{p_figures}", p_obj)
+    if not is_in_drop_folder("a", scan) {
+      expect volumes() == ["a 36.000"] and overbreak_text() == line
+    }
 
     _ = start_intake(with_plans)
     wait(1s)
     expect names_in("drop") == ""
     power_loss()
-    expect volumes() == ["a 36.000"] and compared() == line
+    expect volumes() == ["a 36.000"] and overbreak_text() == line
   })
 }
 
@@ -769,42 +687,24 @@ test "two intakes can share the plans and both reports, and be given the same sc
     if not start_two_intakes(280, with_plans) { return }
     wait(5s)
     expect volumes().sorted() == ["0 288.000", "a 36.000"] and names_in("archive") == "0 a a.2"
-    expect (compared() else "").lines().map(line => line.split(',').list()[..4].join(" ")).sorted()
+    expect (overbreak_text() else "").lines()
+        .map(line => line.split(',').list()[..4].join(" "))
+        .sorted()
       == ["0 p.obj 80.000 288.000", "a p.obj 80.000 36.000"]
   })
 }
 
-// Returns the file of the ticket's small scan, with these of the readings in its middle ring
-// changed.
-fn small_scan_with(changes: [(Int, u32)], readings_per_ring: u16 = 12) -> List<u8> {
+// Returns the file of a scan like the octahedron of 3 m, but with twelve readings in each ring.
+// Each change gives a step in its middle ring, and the range there.
+fn twelve_sided_file(changes: [(Int, u32)]) -> List<u8> {
   Scan { header, rings } = logger.octahedron(3000)
-  var changed = rings.map(ring => {
-    logger.ring_at(ring.polar_angle, List.filled(readings_per_ring, 3000))
-  })
-
+  var changed = rings.map(ring => logger.ring_at(ring.polar_angle, [3000; 12]))
   for (at, range) in changes { changed[1].readings[at] = range }
-  logger.file_of(Header { ..header, readings_per_ring }, changed)
+  logger.file_of(Header { ..header, readings_per_ring: 12 }, changed)
 }
 
 // It's 2 m east of where the stope broke.
 const stope_plan = designer.stope_plan(east: 2.0)
-
-// Takes in one scan. Returns its line in the log, and the box in the report.
-fn log_and_box(contents: [u8], options: Str = "--despike") -> (Text, Text) {
-  write_file("drop/a", contents)
-  intake = start_intake(options)
-  wait(1s)
-  expect read_file_bytes("archive/a") == contents
-
-  [heading, line] = (read_file("report.csv") else "").lines() else panic("there's one scan")
-  cells = line.split(',').list()
-  expect "{heading}\n" == report.heading and cells.size == 10
-  expect cells[8] == hash_of(contents)
-
-  logged = intake.stderr().lines()[1].trim_prefix(`"a": `).trim_suffix("; archived as a")
-  expect logged.starts_with("{cells[1]} m3; {cells[9]}% unseen")
-  (logged, cells[2..8].join(","))
-}
 
 test "with --despike, a stray counts as no echo, and the log counts the strays" with scenarios {
   cases: List<(List<(Int, u32)>, Str, Str)> = [
@@ -823,20 +723,21 @@ test "with --despike, a stray counts as no echo, and the log counts the strays" 
 
   (changes, logged, west) = each(cases)
   on_machine(() => {
-    expect log_and_box(small_scan_with(changes))
+    expect take_in_alone(twelve_sided_file(changes), "--despike")
       == (logged, "{west},-3.000,-3.000,3.000,3.000,3.000")
   })
 }
 
 test "without --despike, dust is taken for rock" with scenarios {
   on_machine(() => {
-    expect log_and_box(small_scan_with([(6, 400)]), "").0 == "46.200 m3; 0.0% unseen"
+    expect take_in_alone(twelve_sided_file([(6, 400)]), "").0 == "46.200 m3; 0.0% unseen"
   })
 }
 
 test "a ring of four readings has no strays" with scenarios {
+  contents = file_of_scan(logger.octahedron_with(logger.ring_at(900, [3000, 3000, 400, 3000])))
   on_machine(() => {
-    expect log_and_box(small_scan_with([(2, 400)], 4)).0 == "20.400 m3; 0.0% unseen; strays: 0"
+    expect take_in_alone(contents, "--despike").0 == "20.400 m3; 0.0% unseen; strays: 0"
   })
 }
 
@@ -847,7 +748,7 @@ test "a stope's own corners aren't strays, and glints don't widen its box" with 
   })
 
   on_machine(() => {
-    (logged, box) = log_and_box(file_of_scan(scan))
+    (logged, box) = take_in_alone(file_of_scan(scan), "--despike")
     expect logged == "23986.834 m3; 0.0% unseen; strays: {if has_glints { 2 } else { 0 }}"
     expect box == "511990.000,7249992.000,-835.000,512020.000,7250012.000,-795.000"
   })
@@ -862,9 +763,9 @@ test "with --despike, dust doesn't show as underbreak" with scenarios {
 
   on_machine(() => {
     write_file("plans/p.obj", designer.file_of(stope_plan))
-    (line, _) = log_and_box(file_of_scan(dusty), "{with_plans} {option}")
+    (line, _) = take_in_alone(file_of_scan(dusty), "{with_plans} {option}")
     expect line.starts_with("{figures.cut(',').0} m3; {logged}")
-    cells = (compared() else "").split(',').list()
+    cells = (overbreak_text() else "").split(',').list()
     expect cells.size == 11 and cells[..9].join(",") == "a,p.obj,24000.000,{figures}"
   })
 }
@@ -886,9 +787,9 @@ test "--despike doesn't change where a file goes" with scenarios {
 
 test "a scan that was reported without --despike keeps its line" with scenarios {
   on_machine(() => {
-    write_file("drop/a", small_scan_with([(6, 400)]))
+    write_file("drop/a", twelve_sided_file([(6, 400)]))
     start_intake().signal(:kill)
-    write_file("drop/b", small_scan_with([(6, 400)]))
+    write_file("drop/b", twelve_sided_file([(6, 400)]))
     intake = start_intake("--despike")
     wait(1s)
     expect volumes() == ["a 46.200"]
@@ -897,16 +798,8 @@ test "a scan that was reported without --despike keeps its line" with scenarios 
   })
 }
 
-// Returns the plan, its volume, the overbreak and the underbreak from each overbreak line.
-fn comparisons() -> List<Text> {
-  (compared() else "").lines().map(line => {
-    cells = line.split(',').list()
-    [cells[1], cells[2], cells[4], cells[5]].join(" ")
-  })
-}
-
 // Takes in the stope's scan, and returns the log.
-fn compare_stope_with(plans: [(Str, List<Face>)]) -> Text {
+fn take_in_stope_among(plans: [(Str, List<Face>)]) -> Text {
   for (name, faces) in plans { write_file("plans/{name}", designer.file_of(faces)) }
   write_file("drop/a", file_of_scan(survey_stope()))
   intake = start_intake(with_plans)
@@ -916,21 +809,17 @@ fn compare_stope_with(plans: [(Str, List<Face>)]) -> Text {
 }
 
 fn expect_used(faces: [Face], figures: Str) {
-  _ = compare_stope_with([("p.obj", copy faces)])
-  expect comparisons() == ["p.obj {figures}"]
+  _ = take_in_stope_among([("p.obj", copy faces)])
+  expect plan_figures() == ["p.obj {figures}"]
 }
 
 fn expect_skipped(faces: [Face], overlapping: Str) {
-  log = compare_stope_with([("p.obj", copy faces)])
-  expect comparisons().is_empty()
+  log = take_in_stope_among([("p.obj", copy faces)])
+  expect plan_figures().is_empty()
   expect log.lines()[1..] == [
     "\"p.obj\": two of its {overlapping} share more than 1 m3; skipped as a plan",
     `"a": 23986.834 m3; 0.0% unseen; no plan fits; archived as a`,
   ]
-}
-
-fn moved(faces: [Face], east: F64, north: F64, up: F64) -> List<Face> {
-  faces.map(face => face.map(corner => corner + vec3(east, north, up)))
 }
 
 test "a plan that holds the stope twice is skipped" with scenarios {
@@ -979,15 +868,6 @@ test "a plan whose hollows overlap is skipped" with scenarios {
   on_machine(() => expect_skipped(stope_plan + hollow + moved(hollow, 2.0, 0.0, 0.0), "hollows"))
 }
 
-// Holds a file open for writing while `meanwhile` runs, and then gives it the whole of its text.
-fn finish_after(path: Path, whole: Str, meanwhile: fn()) {
-  on_disk(() => {
-    file = io.open_to_write(path)
-    meanwhile()
-    file.write_at(0, whole)
-  })
-}
-
 test "a scan waits while a plan is still being copied" with scenarios {
   first = moved(stope_plan, 9.0, 0.0, 0.0)
   whole = designer.file_of(first + moved(first, -31.0, 0.0, 0.0))
@@ -1003,13 +883,13 @@ test "a scan waits while a plan is still being copied" with scenarios {
     finish_after("plans/p.obj", whole, () => {
       write_file("drop/a", file_of_scan(survey_stope()))
       wait(35s)
-      expect volumes() == ["a 23986.834"] and names_in("drop") == "a" and comparisons() == []
+      expect volumes() == ["a 23986.834"] and names_in("drop") == "a" and plan_figures() == []
       expect intake.stderr().lines()[1]
         == `"a": plan p.obj is still being written; trying again in 30s`
     })
 
     wait(35s)
-    expect volumes() == ["a 23986.834"] and names_in("archive") == "a" and comparisons() == [line]
+    expect volumes() == ["a 23986.834"] and names_in("archive") == "a" and plan_figures() == [line]
   })
 }
 
@@ -1035,7 +915,7 @@ test "whenever a copy over a plan begins or ends, the line is from the whole pla
     )
 
     wait(35s)
-    expect names_in("archive") == "a" and comparisons() == ["p.obj 72.000 4.000 40.000"]
+    expect names_in("archive") == "a" and plan_figures() == ["p.obj 72.000 4.000 40.000"]
   })
 }
 
@@ -1051,9 +931,9 @@ test "rings that are missing from a file count as unseen, in both reports" with 
   contents = file_of_scan(survey_stope(polar_degrees))
   on_machine(() => {
     write_file("plans/p.obj", designer.file_of(stope_plan))
-    (line, _) = log_and_box(contents, with_plans)
+    (line, _) = take_in_alone(contents, with_plans)
     expect line.starts_with("{volume} m3; {unseen}% unseen")
-    cells = (compared() else "").split(',').list()
+    cells = (overbreak_text() else "").split(',').list()
     expect cells.size == 11 and (cells[3], cells[8]) == (volume, unseen)
   })
 }
@@ -1067,8 +947,8 @@ test "the stope's own plan wins over a level's outline and a slot, whatever thei
   names.rotate_left(each(0..3))
   if each(false, true) { names.reverse() }
   on_machine(() => {
-    _ = compare_stope_with([(names[0], stope_plan), (names[1], outline), (names[2], slot)])
-    expect comparisons() == ["{names[0]} 24000.000 1596.961 1610.127"]
+    _ = take_in_stope_among([(names[0], stope_plan), (names[1], outline), (names[2], slot)])
+    expect plan_figures() == ["{names[0]} 24000.000 1596.961 1610.127"]
   })
 }
 
@@ -1084,7 +964,7 @@ test "a scan gets its line though an earlier file's name has its hash" with scen
     for _ in 0..2 {
       write_file("drop/{name}", octahedron_file(2000))
       wait(1s)
-      drop_small_scan("a.cav")
+      drop_and_wait("a.cav", octahedron_file(3000))
       rows = csv.rows(read_file("report.csv") else "", ',')[1..]
       expect rows.map(cells => cells[1]) == ["10.667", "36.000"]
       expect (rows[1][0], rows[1][8]) == ("a.cav", hash)
