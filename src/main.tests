@@ -3,15 +3,12 @@ import csv
 import file_details
 import io
 import vectors { vec3 }
-import server/scenarios {
-  main_host, power_loss, read_file, read_file_bytes, run_command, wait, write_file,
-}
+import server/scenarios { read_file, read_file_bytes, run_command, wait, write_file }
 import ./designer { Face, block, cut, inside_out, moved, p_obj, wedge_obj }
 import ./engineer { hash_of, in_utf16 }
 import ./logger { echoless_file, file_of_scan, miscounted_file, octahedron_file, with_ranges }
 import ./scan { Header, Scan }
 import ./surveyor { all_rings, survey_stope }
-import ./scenes/pauses { at_each_operation, at_operation }
 import ./scenes/site {
   command_line, drop_and_wait, finish_after, names_in, on_disk, overbreak_text, p_figures,
   plan_figures, rewrite_in_place, set_mode, start_intake, take_in_alone, volumes, with_hashes,
@@ -21,25 +18,6 @@ import ./scenes/site {
 // Runs the scene on a machine that starts with these files, and has the intake installed.
 pub fn on_machine(files: [(Str, [u8])] = [("drop/.keep", "")], scene: fn()) {
   scenarios.run(main, autostart: false, files: files, scene)
-}
-
-// Starts an intake, and at each of its file operations in turn a second that watches "other".
-// Returns false if there are no operations left.
-fn start_two_intakes(operation_limit: Int, options: Str = "") -> Bool {
-  second = at_each_operation(
-    operation_limit,
-    scene: () => {
-      _ = start_intake(options)
-      wait(100ms)  // With plans, it takes this much longer to finish with its first scan.
-    },
-    longest_hold: 1s,  // It may be held with a lock that the second needs.
-    act: () => {
-      _ = start_intake(options, drop: "other")
-      wait(400ms)
-    },
-  )
-
-  second is not none
 }
 
 test "files that were waiting are taken in at the start, and later ones as they arrive"
@@ -288,180 +266,6 @@ test "the intake stops if the drop folder is removed" with scenarios {
   })
 }
 
-// Tries a local disk, and a share that can't be told not to replace a file in a rename, like NFS.
-fn use_each_disk() {
-  is_local = each(true, false)
-  main_host().edit_disk(disk => { disk.supports_new_renames = is_local })
-}
-
-fn is_in_drop_folder(name: Str, contents: [u8]) -> Bool {
-  read_file_bytes("drop/{name}") == contents
-    or read_file_bytes("drop/.cavity-intake/{name}") == contents
-}
-
-// Whatever has happened, each file is somewhere, and a scan that has left the drop folder is in the
-// report.
-fn expect_nothing_lost() {
-  for (name, radius, line) in [("a", 3000, "a 36.000"), ("c", 6000, "c 288.000")] {
-    contents = octahedron_file(u32(radius))
-    if not is_in_drop_folder(name, contents) {
-      expect read_file_bytes("archive/{name}") == contents and volumes().has(line)
-    }
-  }
-
-  expect is_in_drop_folder("b", miscounted_file())
-    or read_file_bytes("rejects/b") == miscounted_file()
-}
-
-test "through a kill, a power failure or a failing disk, each scan is reported once"
-    with scenarios {
-  files: List<(Text, List<u8>)> = [
-    ("drop/a", octahedron_file(3000)),
-    ("drop/b", miscounted_file()),
-    ("drop/c", octahedron_file(6000)),
-  ]
-
-  on_machine(files.map(((name, bytes)) => (name[..], bytes[..])), () => {
-    use_each_disk()
-    simulate(() => {
-      intake = start_intake()
-      wait(1s)
-      intake.signal(:kill)
-    })
-
-    expect_nothing_lost()
-
-    // What the next run builds on has to survive a power failure too. That may undo a move whose
-    // sync failed, and then the run after it moves the file again.
-    for _ in 0..2 {
-      _ = start_intake()
-      wait(1s)  // Each simulated sync takes several milliseconds.
-      expect names_in("drop") == ""
-      power_loss()
-      expect_nothing_lost()
-      expect volumes().sorted() == ["a 36.000", "c 288.000"]
-    }
-  })
-}
-
-test "a scan that takes another's name at any moment is still reported" with scenarios {
-  on_machine(() => {
-    _ = start_intake()
-    write_file("drop/.next", octahedron_file(6000))
-    write_file("drop/a", octahedron_file(3000))
-    replaced = at_each_operation(80, () => on_disk(() => io.rename("drop/.next", "drop/a")))
-    if replaced is none { return }
-    wait(5s)
-    expect names_in("drop") == "" and volumes().count(line => line.ends_with(" 288.000")) == 1
-    for name in names_in("archive").words() {
-      is_first = read_file_bytes("archive/{name}") == octahedron_file(3000)
-      expect volumes().has("a 36.000") or not is_first
-    }
-  })
-}
-
-// Every scan in the archive has its line, and there's nothing in the rejects folder.
-fn expect_archive_is_reported() {
-  for name in names_in("archive").words() {
-    // `read_file_bytes` only finds a file under one of its names, and a share may leave it two.
-    contents = on_disk(() => io.read("archive/{name}"))
-    expect (read_file("report.csv") else "").contains(hash_of(contents))
-  }
-
-  expect names_in("rejects") == ""
-}
-
-// The file operation that takes a scan from its name. A crash at each write after each operation
-// would take minutes, so the test below tries those around this one, and a few of the others.
-const first_rename = 50
-
-test "first_rename is the operation that takes a scan from its name" with scenarios {
-  on_machine(() => {
-    _ = start_intake()
-    write_file("drop/.next", octahedron_file(6000))
-    write_file("drop/a", octahedron_file(3000))
-    operation = first_rename + each(0, 1)
-    names = at_operation(operation, () => names_in("drop"))
-    expect names == if operation == first_rename { ".next a" } else { ".cavity-intake/a .next" }
-  })
-}
-
-test "a scan that's rewritten in place isn't archived under the old one's line" with scenarios {
-  on_machine(() => {
-    _ = start_intake()
-    write_file("drop/a", octahedron_file(3000))
-    _ = at_operation(first_rename, () => rewrite_in_place("drop/a", octahedron_file(6000)))
-    wait(5s)
-    expect read_file_bytes("archive/a") == octahedron_file(6000)
-    expect volumes() == ["a 36.000", "a 288.000"]
-  })
-}
-
-test "whenever a scan or a damaged file is rewritten, what leaves is what was judged"
-    with scenarios {
-  on_machine(() => {
-    _ = start_intake()
-    write_file("drop/a", each(octahedron_file(3000), miscounted_file()))
-    is_rewritten = at_each_operation(80, () => {
-      if read_file_bytes("drop/a") is none { return false }
-      rewrite_in_place("drop/a", octahedron_file(6000))
-      true
-    })
-
-    if is_rewritten != true { return }
-    wait(5s)
-    expect_archive_is_reported()
-    expect names_in("archive") == "a" and volumes().last() == "a 288.000"
-  })
-}
-
-test "a scan that's renamed just after it gets its line doesn't get another" with scenarios {
-  on_machine(() => {
-    _ = start_intake()
-    write_file("drop/a.new", octahedron_file(3000))
-    _ = at_operation(first_rename, () => on_disk(() => io.rename("drop/a.new", "drop/a")))
-    wait(5s)
-    expect names_in("archive") == "a" and volumes() == ["a.new 36.000"]
-  })
-}
-
-test "a scan that takes another's name is reported once, through a kill or a power failure"
-    with scenarios {
-  on_machine(() => {
-    use_each_disk()
-    intake = start_intake()
-    write_file("drop/.next", octahedron_file(6000))
-    write_file("drop/a", octahedron_file(3000))
-    operation = first_rename + each(-40, -25, -10, -2, -1, 0, 1, 2, 10)
-    _ = simulate(only: [:crash, :power_loss], () => at_operation(operation, () => {
-      // The logger is on the same machine, so a power failure can stop it too.
-      main_host().run_function(() => io.rename("drop/.next", "drop/a") catch _ {})
-    }))
-
-    intake.signal(:kill)
-    expect_archive_is_reported()
-    if read_file_bytes("drop/.next") is not none { return }
-
-    _ = start_intake()
-    wait(1s)
-    expect_archive_is_reported()
-    expect names_in("drop") == ""
-
-    // The first scan may have been replaced before it was read.
-    expect volumes() == ["a 288.000"] or volumes() == ["a 36.000", "a 288.000"]
-  })
-}
-
-test "two intakes can share a report and an archive" with scenarios {
-  on_machine(() => {
-    write_file("drop/a", octahedron_file(3000))
-    write_file("other/a", octahedron_file(6000))
-    if not start_two_intakes(160) { return }
-    wait(5s)
-    expect volumes().sorted() == ["a 288.000", "a 36.000"] and names_in("archive") == "a a.2"
-  })
-}
-
 test "a scan that a plan fits gets a line in both reports" with scenarios {
   on_machine(() => {
     write_file("plans/p.obj", p_obj)
@@ -651,46 +455,6 @@ test "a scan waits while any plan or their folder can't be read" with scenarios 
     wait(33s)
     expect names_in("archive") == "a.cav" and volumes() == ["a.cav 36.000"]
     expect overbreak_text() == with_hashes("a.cav,p.obj,{p_figures}", p_obj)
-  })
-}
-
-test "through a kill, a power failure or a failing disk, a scan gets one line in each report"
-    with scenarios {
-  scan = octahedron_file(3000)
-  files: List<(Str, [u8])> = [("drop/a", scan), ("plans/p.obj", p_obj.bytes)]
-  on_machine(files, () => {
-    simulate(() => {
-      intake = start_intake(with_plans)
-      wait(1s)
-      intake.signal(:kill)
-    })
-
-    line = with_hashes("a,p.obj,{p_figures}", p_obj)
-    if not is_in_drop_folder("a", scan) {
-      expect volumes() == ["a 36.000"] and overbreak_text() == line
-    }
-
-    _ = start_intake(with_plans)
-    wait(1s)
-    expect names_in("drop") == ""
-    power_loss()
-    expect volumes() == ["a 36.000"] and overbreak_text() == line
-  })
-}
-
-test "two intakes can share the plans and both reports, and be given the same scan" with scenarios {
-  on_machine(() => {
-    write_file("plans/p.obj", p_obj)
-    write_file("drop/a", octahedron_file(3000))
-    write_file("other/a", octahedron_file(3000))
-    write_file("other/0", octahedron_file(6000))
-    if not start_two_intakes(280, with_plans) { return }
-    wait(5s)
-    expect volumes().sorted() == ["0 288.000", "a 36.000"] and names_in("archive") == "0 a a.2"
-    expect (overbreak_text() else "").lines()
-        .map(line => line.split(',').list()[..4].join(" "))
-        .sorted()
-      == ["0 p.obj 80.000 288.000", "a p.obj 80.000 36.000"]
   })
 }
 
@@ -890,32 +654,6 @@ test "a scan waits while a plan is still being copied" with scenarios {
 
     wait(35s)
     expect volumes() == ["a 23986.834"] and names_in("archive") == "a" and plan_figures() == [line]
-  })
-}
-
-test "whenever a copy over a plan begins or ends, the line is from the whole plan" with scenarios {
-  // The first part is closed, and would fit the scan by itself.
-  first = designer.cube(-2.0, 2.0)
-  whole = designer.file_of(first + designer.cube(10.0, 12.0))
-
-  // The intake stands still for 2 seconds, and the copy either ends or begins in that time.
-  (start, duration) = each((0s, 1s), (1s, 5s))
-  on_machine(() => {
-    write_file("plans/p.obj", whole)
-    _ = start_intake(with_plans)
-    write_file("drop/a", octahedron_file(3000))
-    _ = at_each_operation(
-      140,
-      scene: () => {
-        wait(start)
-        write_file("plans/p.obj", designer.file_of(first))
-        finish_after("plans/p.obj", whole, () => wait(duration))
-      },
-      act: () => wait(2s),
-    )
-
-    wait(35s)
-    expect names_in("archive") == "a" and plan_figures() == ["p.obj 72.000 4.000 40.000"]
   })
 }
 

@@ -27,3 +27,6 @@ pub fn at_each_operation<R>(
   if number == limit { expect answer is none }  // So no operation was left out.
   answer
 }
+
+// The file operation that takes a scan from its name. A test in races.tests keeps it true.
+pub const first_rename = 50

@@ -108,3 +108,14 @@ pub const p_figures = "80.000,36.000,3.333,47.333,4.2,59.2,0.0"
 pub fn with_hashes(start: Str, plan: Str) -> Text {
   "{start},{hash_of(octahedron_file(3000))},{hash_of(plan)}\n"
 }
+
+// Every scan in the archive has its line, and there's nothing in the rejects folder.
+pub fn expect_archive_is_reported() {
+  for name in names_in("archive").words() {
+    // `read_file_bytes` only finds a file under one of its names, and a share may leave it two.
+    contents = on_disk(() => io.read("archive/{name}"))
+    expect (read_file("report.csv") else "").contains(hash_of(contents))
+  }
+
+  expect names_in("rejects") == ""
+}
