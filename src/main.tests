@@ -2,17 +2,15 @@
 import csv
 import file_details
 import io
-import vectors { vec3 }
 import server/scenarios { read_file, read_file_bytes, run_command, wait, write_file }
-import ./designer { Face, block, cut, inside_out, moved, p_obj, wedge_obj }
+import ./designer { p_obj, stope_plan }
 import ./engineer { hash_of, in_utf16 }
 import ./logger { echoless_file, file_of_scan, miscounted_file, octahedron_file, with_ranges }
 import ./scan { Header, Scan }
 import ./surveyor { all_rings, survey_stope }
 import ./scenes/site {
-  command_line, drop_and_wait, finish_after, names_in, on_disk, overbreak_text, p_figures,
-  plan_figures, rewrite_in_place, set_mode, start_intake, take_in_alone, volumes, with_hashes,
-  with_plans,
+  command_line, drop_and_wait, names_in, on_disk, overbreak_text, set_mode, start_intake,
+  take_in_alone, volumes, with_plans,
 }
 
 // Runs the scene on a machine that starts with these files, and has the intake installed.
@@ -266,117 +264,6 @@ test "the intake stops if the drop folder is removed" with scenarios {
   })
 }
 
-test "a scan that a plan fits gets a line in both reports" with scenarios {
-  on_machine(() => {
-    write_file("plans/p.obj", p_obj)
-    intake = start_intake(with_plans)
-    expect overbreak_text() == ""
-
-    drop_and_wait("a.cav", octahedron_file(3000))
-    expect overbreak_text() == with_hashes("a.cav,p.obj,{p_figures}", p_obj)
-    expect names_in("archive") == "a.cav" and read_file("plans/p.obj") == p_obj
-    expect intake.stderr().lines()[1..] == [
-      `"a.cav": 36.000 m3; 0.0% unseen; plan p.obj of 80.000 m3; `
-        + `3.333 m3 overbreak; 47.333 m3 underbreak; archived as a.cav`,
-    ]
-
-    write_file("other/a.cav", octahedron_file(3000))
-    _ = start_intake(drop: "other", report_file: "plain.csv")
-    wait(1s)
-    expect volumes() == ["a.cav 36.000"] and read_file("report.csv") == read_file("plain.csv")
-  })
-}
-
-test "overbreak is a share of the plan, so it may be over 100%" with scenarios {
-  on_machine(() => {
-    inner = designer.file_of(designer.block(vec3(0.5, -0.5, -1.0), vec3(1.5, 0.5, 1.0)))
-    write_file("plans/p.obj", inner)
-    _ = start_intake(with_plans)
-    drop_and_wait("a.cav", octahedron_file(3000))
-    expect overbreak_text()
-      == with_hashes("a.cav,p.obj,2.000,36.000,34.000,0.000,1700.0,0.0,0.0", inner)
-  })
-}
-
-test "a scan that no plan fits is archived, and can be dropped again for a late one"
-    with scenarios {
-  on_machine(() => {
-    beside = designer.block(vec3(2.0, -2.0, -2.0), vec3(6.0, 2.0, 3.0))
-    write_file("plans/n.obj", designer.file_of(beside))
-    intake = start_intake(with_plans)
-    drop_and_wait("a.cav", octahedron_file(3000))
-    expect volumes() == ["a.cav 36.000"]
-      and names_in("archive") == "a.cav"
-      and overbreak_text() == ""
-    expect intake.stderr().lines()[1..]
-      == [`"a.cav": 36.000 m3; 0.0% unseen; no plan fits; archived as a.cav`]
-
-    for name in ["p.obj", "Q.OBJ"] { write_file("plans/{name}", p_obj) }
-    drop_and_wait("a.cav", octahedron_file(3000))
-    expect overbreak_text() == with_hashes("a.cav,Q.OBJ,{p_figures}", p_obj)
-    expect volumes() == ["a.cav 36.000"] and names_in("archive") == "a.cav a.cav.2"
-  })
-}
-
-test "a scan only gets another overbreak line for a revised plan" with scenarios {
-  on_machine(() => {
-    write_file("plans/p.obj", p_obj)
-    intake = start_intake(with_plans)
-    drop_and_wait("a.cav", octahedron_file(3000))
-    saved = (read_file("over.csv") else "").replace(",", ";").replace("\n", "\r\n")
-    write_file("over.csv", saved)
-    drop_and_wait("b.cav", octahedron_file(3000))
-    expect read_file("over.csv") == saved
-    expect intake.stderr().ends_with("already in the overbreak report; archived as b.cav\n")
-
-    // The plan keeps its size and its time.
-    revised = p_obj.replace(" -2\n", " -3\n")
-    rewrite_in_place("plans/p.obj", revised)
-    drop_and_wait("c.cav", octahedron_file(3000))
-    expect read_file("over.csv")
-      == saved + with_hashes("c.cav,p.obj,96.000,36.000,2.667,62.667,2.8,65.3,0.0", revised)
-    expect volumes() == ["a.cav 36.000"] and names_in("archive") == "a.cav b.cav c.cav"
-  })
-}
-
-test "spoiled plans are skipped, and a damaged scan adds nothing to either report" with scenarios {
-  on_machine(() => {
-    write_file("plans/p.obj", p_obj)
-    write_file("plans/notes.txt", "v nan")
-    write_file("plans/a.obj", p_obj.replace("f 4 1 5 8", ""))
-    write_file("plans/b.obj", p_obj.replace("f 4 1 5 8", "f 8 5 1 4"))
-    write_file("plans/c.obj", p_obj.replace("f 4 1 5 8", "f 4 1 5 9"))
-    write_file("plans/d.obj", p_obj.replace("v 2 2 3", "v nan 2 3"))
-    intake = start_intake(with_plans)
-    drop_and_wait("a.cav", octahedron_file(3000))
-    expect intake.stderr().lines()[1..5].map(line => line.trim_suffix("; skipped as a plan")) == [
-      `"a.obj": it isn't closed, as no face goes back from corner 4 to 1`,
-      `"b.obj": it isn't closed, as two faces go from corner 8 to 5`,
-      `"c.obj": the face on line 15 needs three or more numbers of earlier corners`,
-      `"d.obj": the corner on line 8 needs three numbers within a billion of zero`,
-    ]
-
-    write_file("drop/b.cav", miscounted_file())
-    wait(1s)
-    expect names_in("rejects") == "b.cav" and not intake.stderr().contains("notes.txt")
-    expect volumes() == ["a.cav 36.000"]
-      and overbreak_text() == with_hashes("a.cav,p.obj,{p_figures}", p_obj)
-  })
-}
-
-test "a plan whose faces narrow to a ridge is used, so long as it's closed" with scenarios {
-  on_machine(() => {
-    write_file("plans/open.obj", wedge_obj.replace("f 4 1 5 8\n", ""))
-    write_file("plans/w.obj", wedge_obj)
-    intake = start_intake("{with_plans} {each("", "--despike")}")
-    drop_and_wait("a.cav", octahedron_file(3000))
-    expect overbreak_text()
-      == with_hashes("a.cav,w.obj,40.000,36.000,11.257,15.257,28.1,38.1,0.0", wedge_obj)
-    expect intake.stderr().lines()[1]
-      == `"open.obj": it isn't closed, as no face goes back from corner 4 to 1; skipped as a plan`
-  })
-}
-
 test "options about plans that can't work are refused at the start" with scenarios {
   on_machine(() => {
     write_file("drop/a", octahedron_file(3000))
@@ -423,41 +310,6 @@ test "no link gets the overbreak report into the drop folder or onto the report"
   })
 }
 
-test "a scan waits while the overbreak report is in UTF-16" with scenarios {
-  on_machine(() => {
-    write_file("plans/p.obj", p_obj)
-    intake = start_intake(with_plans)
-    saved = in_utf16(report.overbreak_heading)
-    write_file("over.csv", saved)
-    drop_and_wait("a.cav", octahedron_file(3000))
-    expect names_in("drop") == "a.cav" and read_file_bytes("over.csv") == saved
-    expect intake.stderr().contains("the overbreak report; save it as CSV in UTF-8")
-
-    write_file("over.csv", report.overbreak_heading)
-    wait(33s)
-    expect names_in("archive") == "a.cav" and volumes() == ["a.cav 36.000"]
-    expect overbreak_text() == with_hashes("a.cav,p.obj,{p_figures}", p_obj)
-  })
-}
-
-test "a scan waits while any plan or their folder can't be read" with scenarios {
-  on_machine(() => {
-    write_file("plans/p.obj", p_obj)
-    write_file("plans/far.obj", designer.file_of(designer.cube(50.0, 60.0)))
-    _ = start_intake(with_plans)
-    paths: List<Path> = ["plans", "plans/p.obj", "plans/far.obj"]
-    path = each(paths)
-    set_mode(path, 0)
-    drop_and_wait("a.cav", octahedron_file(3000))
-    expect names_in("drop") == "a.cav" and overbreak_text() == ""
-
-    set_mode(path, 0o755)
-    wait(33s)
-    expect names_in("archive") == "a.cav" and volumes() == ["a.cav 36.000"]
-    expect overbreak_text() == with_hashes("a.cav,p.obj,{p_figures}", p_obj)
-  })
-}
-
 // Returns the file of a scan like the octahedron of 3 m, but with twelve readings in each ring.
 // Each change gives a step in its middle ring, and the range there.
 fn twelve_sided_file(changes: [(Int, u32)]) -> List<u8> {
@@ -466,9 +318,6 @@ fn twelve_sided_file(changes: [(Int, u32)]) -> List<u8> {
   for (at, range) in changes { changed[1].readings[at] = range }
   logger.file_of(Header { ..header, readings_per_ring: 12 }, changed)
 }
-
-// It's 2 m east of where the stope broke.
-const stope_plan = designer.stope_plan(east: 2.0)
 
 test "with --despike, a stray counts as no echo, and the log counts the strays" with scenarios {
   cases: List<(List<(Int, u32)>, Str, Str)> = [
@@ -526,7 +375,7 @@ test "with --despike, dust doesn't show as underbreak" with scenarios {
   )
 
   on_machine(() => {
-    write_file("plans/p.obj", designer.file_of(stope_plan))
+    write_file("plans/p.obj", designer.file_of(stope_plan(east: 2.0)))
     (line, _) = take_in_alone(file_of_scan(dusty), "{with_plans} {option}")
     expect line.starts_with("{figures.cut(',').0} m3; {logged}")
     cells = (overbreak_text() else "").split(',').list()
@@ -562,101 +411,6 @@ test "a scan that was reported without --despike keeps its line" with scenarios 
   })
 }
 
-// Takes in the stope's scan, and returns the log.
-fn take_in_stope_among(plans: [(Str, List<Face>)]) -> Text {
-  for (name, faces) in plans { write_file("plans/{name}", designer.file_of(faces)) }
-  write_file("drop/a", file_of_scan(survey_stope()))
-  intake = start_intake(with_plans)
-  wait(1s)
-  expect volumes() == ["a 23986.834"] and names_in("archive") == "a"
-  intake.stderr()
-}
-
-fn expect_used(faces: [Face], figures: Str) {
-  _ = take_in_stope_among([("p.obj", copy faces)])
-  expect plan_figures() == ["p.obj {figures}"]
-}
-
-fn expect_skipped(faces: [Face], overlapping: Str) {
-  log = take_in_stope_among([("p.obj", copy faces)])
-  expect plan_figures().is_empty()
-  expect log.lines()[1..] == [
-    "\"p.obj\": two of its {overlapping} share more than 1 m3; skipped as a plan",
-    `"a": 23986.834 m3; 0.0% unseen; no plan fits; archived as a`,
-  ]
-}
-
-test "a plan that holds the stope twice is skipped" with scenarios {
-  faces = each(
-    stope_plan + cut(stope_plan, 2),
-    cut(stope_plan, 2) + cut(stope_plan, 5),
-    stope_plan + moved(stope_plan, 0.1, 0.1, 0.1),
-  )
-
-  on_machine(() => expect_skipped(faces, "solid pieces"))
-}
-
-fn with_drift_to(east: F64) -> List<Face> {
-  stope_plan + block(vec3(511_980.0, 7_250_000.0, -830.0), vec3(east, 7_250_005.0, -825.0))
-}
-
-test "a drift may touch the stope, or share up to 1 m3 with it" with scenarios {
-  (east, figures) = each(
-    (511_992.0, "24300.000 1546.961 1860.128"),
-    (511_992.02, "24300.500 1546.461 1860.128"),
-    (511_992.04, "24301.000 1545.961 1860.128"),
-  )
-
-  on_machine(() => expect_used(with_drift_to(east), figures))
-}
-
-test "a plan with a drift that runs further into the stope is skipped" with scenarios {
-  faces = with_drift_to(each(511_992.0401, 511_992.08, 512_010.0))
-  on_machine(() => expect_skipped(faces, "solid pieces"))
-}
-
-const hollow =
-  inside_out(block(vec3(512_002.0, 7_250_002.0, -820.0), vec3(512_006.0, 7_250_006.0, -810.0)))
-
-test "a plan may have a hollow, and a solid piece inside that" with scenarios {
-  inner = block(vec3(512_003.0, 7_250_003.0, -818.0), vec3(512_005.0, 7_250_005.0, -812.0))
-  (faces, figures) = each(
-    (stope_plan + hollow, "23840.000 1756.961 1610.127"),
-    (stope_plan + hollow + inner, "23864.000 1732.961 1610.127"),
-  )
-
-  on_machine(() => expect_used(faces, figures))
-}
-
-test "a plan whose hollows overlap is skipped" with scenarios {
-  on_machine(() => expect_skipped(stope_plan + hollow + moved(hollow, 2.0, 0.0, 0.0), "hollows"))
-}
-
-test "a scan waits while a plan is still being copied" with scenarios {
-  first = moved(stope_plan, 9.0, 0.0, 0.0)
-  whole = designer.file_of(first + moved(first, -31.0, 0.0, 0.0))
-  (face_count, has_older, line) = each(
-    (6, false, "p.obj 48000.000 800.027 24813.194"),
-    (2, true, "older.obj 24000.000 1596.961 1610.127"),
-  )
-
-  on_machine(() => {
-    write_file("plans/p.obj", designer.file_of(first[..face_count]))
-    if has_older { write_file("plans/older.obj", designer.file_of(stope_plan)) }
-    intake = start_intake(with_plans)
-    finish_after("plans/p.obj", whole, () => {
-      write_file("drop/a", file_of_scan(survey_stope()))
-      wait(35s)
-      expect volumes() == ["a 23986.834"] and names_in("drop") == "a" and plan_figures() == []
-      expect intake.stderr().lines()[1]
-        == `"a": plan p.obj is still being written; trying again in 30s`
-    })
-
-    wait(35s)
-    expect volumes() == ["a 23986.834"] and names_in("archive") == "a" and plan_figures() == [line]
-  })
-}
-
 test "rings that are missing from a file count as unseen, in both reports" with scenarios {
   (polar_degrees, volume, unseen) = each(
     (all_rings.filter(angle => angle is not 61..=149), "16607.972", "54.0"),
@@ -668,30 +422,12 @@ test "rings that are missing from a file count as unseen, in both reports" with 
 
   contents = file_of_scan(survey_stope(polar_degrees))
   on_machine(() => {
-    write_file("plans/p.obj", designer.file_of(stope_plan))
+    write_file("plans/p.obj", designer.file_of(stope_plan(east: 2.0)))
     (line, _) = take_in_alone(contents, with_plans)
     expect line.starts_with("{volume} m3; {unseen}% unseen")
     cells = (overbreak_text() else "").split(',').list()
     expect cells.size == 11 and (cells[3], cells[8]) == (volume, unseen)
   })
-}
-
-const outline = block(vec3(511_900.0, 7_249_900.0, -900.0), vec3(512_100.0, 7_250_100.0, -700.0))
-
-test "the stope's own plan wins over a level's outline and a slot, whatever their names"
-    with scenarios {
-  slot = block(vec3(512_000.0, 7_250_000.0, -833.0), vec3(512_002.0, 7_250_002.0, -803.0))
-  var names: List<Str> = ["a.obj", "b.obj", "c.obj"]
-  names.rotate_left(each(0..3))
-  if each(false, true) { names.reverse() }
-  on_machine(() => {
-    _ = take_in_stope_among([(names[0], stope_plan), (names[1], outline), (names[2], slot)])
-    expect plan_figures() == ["{names[0]} 24000.000 1596.961 1610.127"]
-  })
-}
-
-test "an outline gets the line if no other plan fits" with scenarios {
-  on_machine(() => expect_used(outline, "8000000.000 0.000 7976013.166"))
 }
 
 test "a scan gets its line though an earlier file's name has its hash" with scenarios {

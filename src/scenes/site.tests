@@ -4,9 +4,11 @@ import io
 import server/scenarios {
   HostProcess, main_host, read_file, read_file_bytes, start_command, wait, write_file,
 }
+import ../designer { Face }
 import ../engineer { hash_of, volumes_in }
-import ../logger { octahedron_file }
+import ../logger { file_of_scan, octahedron_file }
 import ../report
+import ../surveyor { survey_stope }
 
 pub const with_plans = "--plans plans --overbreak over.csv"
 
@@ -48,6 +50,16 @@ pub fn take_in_alone(contents: [u8], options: Str) -> (Text, Text) {
   logged = intake.stderr().lines()[1].trim_prefix(`"a": `).trim_suffix("; archived as a")
   expect logged.starts_with("{cells[1]} m3; {cells[9]}% unseen")
   (logged, cells[2..8].join(","))
+}
+
+// Starts an intake for the stope's scan and these plans, and returns the log.
+pub fn take_in_stope_among(plans: [(Str, List<Face>)]) -> Text {
+  for (name, faces) in plans { write_file("plans/{name}", designer.file_of(faces)) }
+  write_file("drop/a", file_of_scan(survey_stope()))
+  intake = start_intake(with_plans)
+  wait(1s)
+  expect volumes() == ["a 23986.834"] and names_in("archive") == "a"
+  intake.stderr()
 }
 
 // Makes file calls on the machine's disk, as another program would. None of them may fail.
