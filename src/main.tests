@@ -2,10 +2,13 @@
 // those in scenes/, which has a file for each other subject. test/run.sh uses a real machine.
 import file_details
 import io
+import unix
 import server/scenarios { read_file, read_file_bytes, run_command, write_file }
 import ./designer { p_obj }
 import ./logger { octahedron_file }
-import ./scenes/site { command_line, names_in, on_disk, start_intake, with_plans }
+import ./scenes/site {
+  command_line, drop_and_wait, names_in, on_disk, start_intake, volumes, with_plans,
+}
 
 // Runs the scene on a machine that starts with these files, and has the intake installed.
 pub fn on_machine(files: [(Str, [u8])] = [("drop/.keep", "")], scene: fn()) {
@@ -133,5 +136,18 @@ test "the intake stops if the drop folder is removed" with scenarios {
     intake = start_intake()
     on_disk(() => io.remove_tree("drop"))
     expect intake.wait_for_exit(5s) == 1
+  })
+}
+
+test "an idle intake ends by SIGINT or SIGHUP, and another can start at once" with scenarios {
+  on_machine(() => {
+    (signal, exit_code) = each((unix.SignalKind.int, 130), (unix.SignalKind.hup, 129))
+    intake = start_intake()
+    intake.signal(signal)
+    expect intake.wait_for_exit(1s) == exit_code and intake.stderr() == "watching drop\n"
+
+    _ = start_intake()
+    drop_and_wait("a.cav", octahedron_file(3000))
+    expect volumes() == ["a.cav 36.000"] and names_in("archive") == "a.cav"
   })
 }

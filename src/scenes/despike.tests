@@ -1,11 +1,15 @@
 // What --despike leaves out, and what it leaves as it was.
-import server/scenarios { wait, write_file }
-import ../designer { stope_plan }
+import server/scenarios { read_file, wait, write_file }
+import ../designer { p_obj, stope_plan }
+import ../engineer { hash_of }
 import ../logger { echoless_file, file_of_scan, miscounted_file, with_ranges }
 import ../main { on_machine }
+import ../report
 import ../scan { Header, Scan }
 import ../surveyor { survey_stope }
-import ./site { names_in, overbreak_text, start_intake, take_in_alone, volumes, with_plans }
+import ./site {
+  drop_and_wait, names_in, overbreak_text, start_intake, take_in_alone, volumes, with_plans,
+}
 
 // Returns the file of a scan like the octahedron of 3 m, but with twelve readings in each ring.
 // Each change gives a step in its middle ring, and the range there.
@@ -105,5 +109,34 @@ test "a scan that was reported without --despike keeps its line" with scenarios 
     expect volumes() == ["a 46.200"]
       and intake.stderr().lines()[1..]
         == [`"b": 54.000 m3; 5.6% unseen; strays: 1; already in the report; archived as b`]
+  })
+}
+
+test "--despike changes a scan's figures for a new plan, or once its lines are removed"
+    with scenarios {
+  (dusty, commented) = (twelve_sided_file([(6, 400)]), "{p_obj}# checked\n")
+  with_dust =
+    "a.cav,p.obj,80.000,46.200,7.246,41.046,9.1,51.3,0.0,{hash_of(dusty)},{hash_of(p_obj)}\n"
+  without_dust =
+    "a.cav,p.obj,80.000,54.000,9.152,35.152,11.4,43.9,5.6,{hash_of(dusty)},{hash_of(commented)}\n"
+
+  on_machine(() => {
+    write_file("plans/p.obj", p_obj)
+    first = start_intake(with_plans)
+    drop_and_wait("a.cav", dusty)
+    expect overbreak_text() == with_dust
+
+    write_file("plans/p.obj", commented)
+    first.signal(:term)
+    expect first.wait_for_exit(1s) == 143
+    _ = start_intake("{with_plans} --despike")
+    drop_and_wait("a.cav", dusty)
+    expect volumes() == ["a.cav 46.200"] and overbreak_text() == with_dust + without_dust
+
+    write_file("report.csv", report.heading)
+    write_file("over.csv", report.overbreak_heading)
+    drop_and_wait("a.cav", dusty)
+    expect volumes() == ["a.cav 54.000"] and (read_file("report.csv") else "").ends_with(",5.6\n")
+    expect overbreak_text() == without_dust and names_in("archive") == "a.cav a.cav.2 a.cav.3"
   })
 }

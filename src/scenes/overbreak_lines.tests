@@ -1,14 +1,16 @@
 // Which plan a scan is compared with, and the line that it gets in the overbreak report.
+import io
 import vectors { vec3 }
 import server/scenarios { read_file, read_file_bytes, wait, write_file }
-import ../designer { block, p_obj, stope_plan }
-import ../engineer { in_utf16 }
-import ../logger { octahedron_file }
+import ../designer { Face, block, p_obj, stope_plan }
+import ../engineer { hash_of, in_utf16 }
+import ../logger { file_of_scan, octahedron_file }
 import ../main { on_machine }
 import ../report
+import ../surveyor { survey_stope }
 import ./site {
-  drop_and_wait, names_in, overbreak_text, p_figures, plan_figures, rewrite_in_place, start_intake,
-  take_in_stope_among, volumes, with_hashes, with_plans,
+  drop_and_wait, names_in, on_disk, overbreak_text, p_figures, plan_figures, rewrite_in_place,
+  start_intake, take_in_stope_among, volumes, with_hashes, with_plans,
 }
 
 test "a scan that a plan fits gets a line in both reports" with scenarios {
@@ -123,5 +125,62 @@ test "an outline gets the line if no other plan fits" with scenarios {
   on_machine(() => {
     _ = take_in_stope_among([("p.obj", outline)])
     expect plan_figures() == ["p.obj 8000000.000 0.000 7976013.166"]
+  })
+}
+
+// A plan with the stope's own length and height, between these two eastings.
+fn slice_of_stope(west: F64, east: F64) -> List<Face> {
+  block(vec3(west, 7_249_992.0, -835.0), vec3(east, 7_250_012.0, -795.0))
+}
+
+test "a plan wins over a revision that matches less, until it's removed" with scenarios {
+  on_machine(() => {
+    _ = take_in_stope_among([
+      ("old.obj", slice_of_stope(511_990.0, 512_020.0)),
+      ("new.obj", slice_of_stope(511_994.0, 512_020.0)),
+    ])
+
+    expect plan_figures() == ["old.obj 24000.000 0.245 13.411"]
+    first_line = overbreak_text() else panic("it has its heading")
+
+    on_disk(() => io.remove("plans/old.obj"))
+    drop_and_wait("a", file_of_scan(survey_stope()))
+    expect (overbreak_text() else "").starts_with(first_line) and volumes() == ["a 23986.834"]
+    expect plan_figures() == ["old.obj 24000.000 0.245 13.411", "new.obj 20800.000 3196.590 9.756"]
+  })
+}
+
+test "a void of two stopes gets one line, where the smaller counts as overbreak" with scenarios {
+  on_machine(() => {
+    _ = take_in_stope_among([
+      ("west.obj", slice_of_stope(511_990.0, 512_006.0)),
+      ("east.obj", slice_of_stope(512_006.0, 512_020.0)),
+    ])
+
+    [line] = (overbreak_text() else "").lines() else panic("there's one line")
+    expect line.starts_with("a,west.obj,12800.000,23986.834,11193.164,6.330,87.4,")
+  })
+}
+
+test "reports that are moved away are made again, and know nothing of earlier scans"
+    with scenarios {
+  on_machine(() => {
+    write_file("plans/p.obj", p_obj)
+    _ = start_intake(with_plans)
+    drop_and_wait("a.cav", octahedron_file(3000))
+    small_line = with_hashes("a.cav,p.obj,{p_figures}", p_obj)
+    expect volumes() == ["a.cav 36.000"] and overbreak_text() == small_line
+
+    for name in ["report", "over"] { on_disk(() => io.rename("./{name}.csv", "./{name}.old")) }
+    drop_and_wait("b.cav", octahedron_file(2000))
+    expect (read_file("report.csv") else "").starts_with(report.heading)
+    smaller_line = "b.cav,p.obj,80.000,10.667,0.000,69.333,0.0,86.7,0.0,"
+      + "{hash_of(octahedron_file(2000))},{hash_of(p_obj)}\n"
+
+    expect volumes() == ["b.cav 10.667"] and overbreak_text() == smaller_line
+
+    drop_and_wait("a.cav", octahedron_file(3000))
+    expect volumes() == ["b.cav 10.667", "a.cav 36.000"]
+    expect overbreak_text() == smaller_line + small_line
   })
 }

@@ -37,6 +37,33 @@ test "spoiled plans are skipped, and a damaged scan adds nothing to either repor
   })
 }
 
+test "a skipped plan is logged for each scan, and not for a damaged file" with scenarios {
+  on_machine(() => {
+    write_file("plans/p.obj", p_obj)
+    write_file("plans/empty.obj", "")
+    intake = start_intake(with_plans)
+    drop_and_wait("a.cav", octahedron_file(3000))
+    drop_and_wait("b.cav", miscounted_file())
+    drop_and_wait("c.cav", octahedron_file(2000))
+    drop_and_wait("b.cav", miscounted_file())
+
+    skipped = `"empty.obj": it's under 1 m3; skipped as a plan`
+    expect intake.stderr().lines()[1..] == [
+      skipped,
+      `"a.cav": 36.000 m3; 0.0% unseen; plan p.obj of 80.000 m3; `
+        + `3.333 m3 overbreak; 47.333 m3 underbreak; archived as a.cav`,
+      `"b.cav": the trailer says 4 rings, but there are 3; rejected as b.cav`,
+      skipped,
+      `"c.cav": 10.667 m3; 0.0% unseen; plan p.obj of 80.000 m3; `
+        + `0.000 m3 overbreak; 69.333 m3 underbreak; archived as c.cav`,
+      `"b.cav": the trailer says 4 rings, but there are 3; rejected as b.cav.2`,
+    ]
+
+    expect volumes() == ["a.cav 36.000", "c.cav 10.667"] and names_in("rejects") == "b.cav b.cav.2"
+    expect plan_figures() == ["p.obj 80.000 3.333 47.333", "p.obj 80.000 0.000 69.333"]
+  })
+}
+
 test "a plan whose faces narrow to a ridge is used, so long as it's closed" with scenarios {
   on_machine(() => {
     write_file("plans/open.obj", wedge_obj.replace("f 4 1 5 8\n", ""))
