@@ -8,10 +8,9 @@ import sha256
 import ./overbreak { Fit }
 import ./void { Void }
 
-part report_lemmas
+part report_cells, report_lemmas, report_rule, report_search
 
 const unseen_column = "unseen_percent"
-const hash_size = 64
 
 pub const heading = "file,volume_m3,"
   + "min_east_m,min_north_m,min_elevation_m,max_east_m,max_north_m,max_elevation_m,"
@@ -37,88 +36,6 @@ fn Line.kind(self) -> Kind {
 }
 
 type Row = Text where not it.has('\n'), not it.has('\r')
-
-pub fn line_for(name: Str, contents: [u8], void: Void) -> Line {
-  claim result.hash == codec.hex(sha256.sha256(contents)) and result.plan_hash is none
-
-  // These are the heading's columns.
-  claim result.short_text
-    == name_cell(name)
-      + ",{three_places(void.volume)}"
-      + ",{three_places(void.bounds.low.x)}"
-      + ",{three_places(void.bounds.low.y)}"
-      + ",{three_places(void.bounds.low.z)}"
-      + ",{three_places(void.bounds.high.x)}"
-      + ",{three_places(void.bounds.high.y)}"
-      + ",{three_places(void.bounds.high.z)}"
-      + ",{result.hash}"
-
-  claim result.text == result.short_text + ",{void.unseen_percent.to_fixed(1)}"
-
-  (low, high) = (void.bounds.low, void.bounds.high)
-  numbers = [void.volume, low.x, low.y, low.z, high.x, high.y, high.z].map(three_places)
-  hash = codec.hex(sha256.sha256(contents))
-  short_text = "{name_cell(name)},{numbers.join(",")},{hash}"
-  Line { hash, text: "{short_text},{void.unseen_percent.to_fixed(1)}", short_text }
-}
-
-pub fn overbreak_line_for(name: Str, contents: [u8], void: Void, fit: Fit) -> Line {
-  claim result.hash == codec.hex(sha256.sha256(contents)) and result.plan_hash == fit.hash
-  claim result.short_text == result.text
-  claim result.text
-    == name_cell(name)
-      + ",{name_cell(fit.name)}"
-      + ",{three_places(fit.planned)}"
-      + ",{three_places(fit.volume)}"
-      + ",{three_places(fit.overbreak)}"
-      + ",{three_places(fit.underbreak)}"
-      + ",{(fit.overbreak / fit.planned * 100.0).to_fixed(1)}"
-      + ",{(fit.underbreak / fit.planned * 100.0).to_fixed(1)}"
-      + ",{void.unseen_percent.to_fixed(1)}"
-      + ",{result.hash},{fit.hash}"
-
-  hash = codec.hex(sha256.sha256(contents))
-  volumes = [fit.planned, fit.volume, fit.overbreak, fit.underbreak].map(three_places)
-  percents = [fit.percent(fit.overbreak), fit.percent(fit.underbreak), void.unseen_percent].map(
-    percent => percent.to_fixed(1)
-  )
-
-  figures = "{volumes.join(",")},{percents.join(",")}"
-  text = "{name_cell(name)},{name_cell(fit.name)},{figures},{hash},{fit.hash}"
-  Line { hash, plan_hash: fit.hash, text, short_text: text }
-}
-
-// Only the name goes through the writer, which would put quotes around negative coordinates.
-fn name_cell(name: Str) -> Text {
-  var writer = csv.Writer.for_people(',', line_ending: :lf)
-  writer.write_row([without_hash_cells(printf.replace_control_chars(name))])
-  writer.take_text().trim_suffix("\n")
-}
-
-// Replaces what would make a hash in a name look like a cell, and so the line like another scan's.
-// Quoting isn't enough, since a spreadsheet may save the report with another separator.
-fn without_hash_cells(name: Str) -> Text {
-  chars = name.char_list()
-  var text = ""
-  for at, char in chars {
-    opens_cell = char is ',' | ';' | '"' and is_hash(chars[at + 1..].first_items(hash_size))
-    closes_cell = char == '"' and is_hash(chars[..at].last_items(hash_size))
-    text.push_char(if opens_cell or closes_cell { '\u{fffd}' } else { char })
-  }
-
-  text
-}
-
-fn is_hash(chars: [Char]) -> Bool {
-  chars.size == hash_size and chars.all(char => char is '0'..='9' | 'a'..='f')
-}
-
-fn three_places(number: F64) -> Text {
-  claim result == number.to_fixed(3) or (result == "0.000" and number.to_fixed(3) == "-0.000")
-
-  text = number.to_fixed(3)
-  if text == "-0.000" { "0.000" } else { text }
-}
 
 pub data NotText { kind: Kind }
 
@@ -184,9 +101,7 @@ fn with_line(report: [u8], line: Line) -> List<u8> {
     any gap in ["", "\n"] { result == report + gap + text + "\n" }
   }
 
-  if report.split_where(byte => byte is '\n' | '\r').any(row => line.is_repeat_of(row)) {
-    return copy report
-  }
+  if is_listed(report, line) { return copy report }
 
   var longer = copy report
 
@@ -207,53 +122,4 @@ fn has_unseen_column(report: [u8]) -> Bool {
   first_line
     .split_where(byte => not (byte.is_letter() or byte.is_digit() or byte == '_'))
     .any(word => word == unseen_column.bytes)
-}
-
-fn Line.is_repeat_of(self, row: [u8]) -> Bool {
-  claim result == is_about(row, @hash, @plan_hash)
-
-  proof line_has_hash(row, @hash)
-  if not row.contains(@hash) { return false }
-  if @plan_hash is some(plan_hash) { return has_cell(row, @hash) and has_cell(row, plan_hash) }
-  [",", ";", "\t"].any(separator => {
-    row.contains("{separator}{@hash}") or row.contains("{separator}\"{@hash}")
-  })
-}
-
-// The whole cell has to match, since the second is a plan's name, which may begin with a hash.
-fn has_cell(row: [u8], hash: Str) -> Bool {
-  [",", ";", "\t"].any(separator => {
-    row.ends_with("{separator}{hash}")
-      or row.contains("{separator}{hash}{separator}")
-      or row.contains("{separator}\"{hash}\"")
-  })
-}
-
-// How many of the report's lines are about the same scan and plan as this one. Lines may end in LF,
-// CR LF or CR, and the last may be open. The code mustn't share these definitions with the claims.
-spec fn times_listed(report: [u8], line: Line) -> Int {
-  rows_of(report).count(row => is_about(row, line.hash, line.plan_hash))
-}
-
-spec fn rows_of(report: [u8]) -> List<List<u8>> { report.split_where(byte => byte is 10 | 13) }
-
-spec fn is_about(row: [u8], hash: [u8], plan_hash: Text?) -> Bool {
-  plan = plan_hash else return is_line_of(row, hash)
-  is_later_cell(row, hash) and is_later_cell(row, plan)
-}
-
-// Whether a cell after the first is just the hash, in quotes or not.
-spec fn is_later_cell(row: [u8], hash: [u8]) -> Bool {
-  any separator in [",", ";", "\t"] {
-    row.ends_with(separator + hash)
-      or row.contains(separator + hash + separator)
-      or row.contains(separator + "\"" + hash + "\"")
-  }
-}
-
-// Whether a cell after the first begins with the hash, in quotes or not. The name plays no part.
-spec fn is_line_of(row: [u8], hash: [u8]) -> Bool {
-  any separator in [",", ";", "\t"] {
-    any quote in ["", "\""] { row.contains(separator + quote + hash) }
-  }
 }

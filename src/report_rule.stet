@@ -1,0 +1,32 @@
+// When a report counts as having a line, for claims. The code mustn't share these definitions, so
+// that one slip can't change both.
+part of report
+
+// How many of the report's lines are about the same scan and plan as this one. Lines may end in LF,
+// CR LF or CR, and the last may be open.
+spec fn times_listed(report: [u8], line: Line) -> Int {
+  rows_of(report).count(row => is_about(row, line.hash, line.plan_hash))
+}
+
+spec fn rows_of(report: [u8]) -> List<List<u8>> { report.split_where(byte => byte is 10 | 13) }
+
+spec fn is_about(row: [u8], hash: [u8], plan_hash: Text?) -> Bool {
+  plan = plan_hash else return is_line_of(row, hash)
+  is_later_cell(row, hash) and is_later_cell(row, plan)
+}
+
+// Whether a cell after the first is just the hash, in quotes or not.
+spec fn is_later_cell(row: [u8], hash: [u8]) -> Bool {
+  any separator in [",", ";", "\t"] {
+    row.ends_with(separator + hash)
+      or row.contains(separator + hash + separator)
+      or row.contains(separator + "\"" + hash + "\"")
+  }
+}
+
+// Whether a cell after the first begins with the hash, in quotes or not. The name plays no part.
+spec fn is_line_of(row: [u8], hash: [u8]) -> Bool {
+  any separator in [",", ";", "\t"] {
+    any quote in ["", "\""] { row.contains(separator + quote + hash) }
+  }
+}
