@@ -41,7 +41,7 @@ pub fn Intake.take_in(self, arrival: Arrival, is_abandoned: Bool) -> Outcome {
   claim before Folders.move_out(_, moved, destination, _) {
     if destination is :archive {
       any report.line_for(name, _, _) returned line {
-        name == moved.name and report.append(@report, line) returned _
+        name == moved.name and report.append(@report, :volumes(line)) returned _
       }
     }
   }
@@ -52,7 +52,7 @@ pub fn Intake.take_in(self, arrival: Arrival, is_abandoned: Bool) -> Outcome {
       any Planning.best_fit(among, _, _) returned found {
         identical(among, planning)
           and (found is none or any report.overbreak_line_for(_, _, _, _) returned line {
-            report.append(planning.overbreak, line) returned _
+            report.append(planning.overbreak, :overbreak(line)) returned _
           })
       }
     }
@@ -90,8 +90,11 @@ pub fn Intake.take_in(self, arrival: Arrival, is_abandoned: Bool) -> Outcome {
   }
 
   claim before report.append(path, line) {
-    (path == @report and report.line_for returned line)
-      or (path == @planning?.overbreak and report.overbreak_line_for returned line)
+    match line {
+      :volumes(written) => path == @report and report.line_for returned written
+      :overbreak(written) =>
+        path == @planning?.overbreak and report.overbreak_line_for returned written
+    }
   }
 
   claim if succeeds and result is :rejected(_, _) { report.append never called }
@@ -142,13 +145,13 @@ pub fn Intake.take_in(self, arrival: Arrival, is_abandoned: Bool) -> Outcome {
 
   stray_count: Int? = if @should_despike { strays.remove(edit decoded) } else { none }
   measured = void.measure(decoded)
-  has_new_line = report.append(@report, report.line_for(arrival.name, contents, measured))
+  has_new_line = report.append(@report, :volumes(report.line_for(arrival.name, contents, measured)))
   var comparison = Comparison.not_asked
   if @planning is some(planning) {
     comparison = :no_fit
     if planning.best_fit(decoded, measured.volume) is some(fit) {
       line = report.overbreak_line_for(arrival.name, contents, measured, fit)
-      comparison = :fitted(fit, report.append(planning.overbreak, line))
+      comparison = :fitted(fit, report.append(planning.overbreak, :overbreak(line)))
     }
   }
 

@@ -24,16 +24,16 @@ pub table Kind | first_line: Str   | title: LogLine {
   overbreak    | overbreak_heading | "the overbreak report"
 }
 
-// A scan's line, without its newline. The scan is known by its hash alone, since its file may be
-// renamed while it's taken in, and a spreadsheet that saves the report rewrites the other cells.
-// `short_text` stops at the hash. In the overbreak report, a line is known by its plan's hash too,
-// and has no shorter form.
-pub type Line { hash: Text, plan_hash: Text? = none, text: Row, short_text: Row }
-  claim is_about(@text, @hash, @plan_hash) and is_about(@short_text, @hash, @plan_hash)
+// A line for one report or the other, without its newline. It's known by its hashes alone, since a
+// file may be renamed while it's taken in, and a spreadsheet rewrites the other cells.
+pub type Line = volumes(VolumeLine) | overbreak(OverbreakLine)
 
-fn Line.kind(self) -> Kind {
-  if @plan_hash is none { :volumes } else { :overbreak }
-}
+// `short_text` stops at the hash, for a report that has no column for the unseen share.
+pub type VolumeLine { hash: Text, text: Row, short_text: Row }
+  claim is_about_scan(@text, @hash) and is_about_scan(@short_text, @hash)
+
+pub type OverbreakLine { hash: Text, plan_hash: Text, text: Row }
+  claim is_about_pair(@text, @hash, @plan_hash)
 
 type Row = Text where not it.has('\n'), not it.has('\r')
 
@@ -67,18 +67,22 @@ pub fn append(path: Path, line: Line) -> Bool {
   claim io.update.calls.size <= 1
   claim if succeeds { io.update(path) returned _ }
 
+  kind: Kind = match line {
+    :volumes(_) => :volumes
+    :overbreak(_) => :overbreak
+  }
+
   var is_new = false
   io.update(path, saved => {
     // Nothing that was saved is lost, and the scan has a line, but never gets a second.
     claim succeeds == not (saved else []).has(0)
     claim if succeeds { result.starts_with(saved else []) }
     claim if succeeds {
-      times_listed(result, line)
-        == max(times_listed(or_heading(saved else [], line.kind()), line), 1)
+      times_listed(result, line) == max(times_listed(or_heading(saved else [], kind), line), 1)
     }
 
-    check_is_text(saved else [], line.kind())
-    earlier = or_heading(saved else [], line.kind())
+    check_is_text(saved else [], kind)
+    earlier = or_heading(saved else [], kind)
     updated = with_line(earlier, line)
     is_new = updated.size > earlier.size
     updated
@@ -97,8 +101,7 @@ fn with_line(report: [u8], line: Line) -> List<u8> {
   claim if times_listed(report, line) > 0 {
     result == report
   } else {
-    text = if has_unseen_column(report) { line.text } else { line.short_text }
-    any gap in ["", "\n"] { result == report + gap + text + "\n" }
+    any gap in ["", "\n"] { result == report + gap + text_due(report, line) + "\n" }
   }
 
   if is_listed(report, line) { return copy report }
@@ -108,12 +111,18 @@ fn with_line(report: [u8], line: Line) -> List<u8> {
   // Someone may have edited the report, and left its last line open.
   if not longer.ends_with("\n") { longer.push('\n') }
 
-  // A report without the last column may have an engineer's own in its place.
-  text = if has_unseen_column(report) { line.text } else { line.short_text }
-  proof appending_adds_one_row(report, longer, line, text)
-  longer.extend(text)
+  proof appending_adds_one_row(report, longer, line)
+  longer.extend(line.text_for(report))
   longer.push('\n')
   longer
+}
+
+fn Line.text_for(self, report: [u8]) -> Str {
+  match self {
+    // A report without the last column may have an engineer's own in its place.
+    :volumes(line) => if has_unseen_column(report) { line.text } else { line.short_text }
+    :overbreak(line) => line.text
+  }
 }
 
 // Whether the first line has the column's name as a whole word.

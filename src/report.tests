@@ -33,18 +33,19 @@ test "a name can't run as a formula in a spreadsheet" {
 test "each line is added once, below the heading"
     with Fs, Disk, FileInfo, FileControl = FakeDisk.new() {
   (first, second) = (line_for("ab", "1", stope), line_for("b", "2", stope))
-  expect [first, second, first].map(line => append("report.csv", line)) == [true, true, false]
+  expect [first, second, first].map(line => append("report.csv", :volumes(line)))
+    == [true, true, false]
   expect io.read_text("report.csv") == "{heading}{first.text}\n{second.text}\n"
 }
 
 test "a last line with no newline is kept whole" {
   line = line_for("b", "", stope)
-  expect with_line("{heading}a,1", line) == "{heading}a,1\n{line.text}\n".bytes
-  expect with_line("file\na,1", line) == "file\na,1\n{line.short_text}\n".bytes
+  expect with_line("{heading}a,1", :volumes(line)) == "{heading}a,1\n{line.text}\n".bytes
+  expect with_line("file\na,1", :volumes(line)) == "file\na,1\n{line.short_text}\n".bytes
 }
 
 fn cells_added_to(report: Str) -> Int {
-  added = with_line(report, line_for("a", "", stope))[report.size..]
+  added = with_line(report, :volumes(line_for("a", "", stope)))[report.size..]
   added.split(',').count()
 }
 
@@ -89,7 +90,7 @@ test "a line is added where it can be read, and any other file is refused and le
   form = each(Form.all)
   Fs.files["report.csv"] = form.sample()
   line = line_for("a", "abc", stope)
-  is_added = append("report.csv", line) catch _ { false }
+  is_added = append("report.csv", :volumes(line)) catch _ { false }
   expect is_added == form.takes_a_line
   expect io.read("report.csv")
     == concat([form.sample(), if is_added { "{line.text}\n" } else { "" }])
@@ -153,9 +154,10 @@ test "a scan is found again under any name, after a spreadsheet has saved the re
   dialect: Dialect,
 ) {
   line = line_for(name, "abc", stope)
-  saved = dialect.save(with_line(each(heading, heading.replace(",unseen_percent", "")), line))
-  expect with_line(saved, line) == saved
-  expect with_line(saved, line_for(later_name, "abc", stope)) == saved
+  saved =
+    dialect.save(with_line(each(heading, heading.replace(",unseen_percent", "")), :volumes(line)))
+  expect with_line(saved, :volumes(line)) == saved
+  expect with_line(saved, :volumes(line_for(later_name, "abc", stope))) == saved
 }
 
 // Some of these are the start or the end of another, or are like another's cell.
@@ -172,7 +174,7 @@ test "a scan gets a line just if none with its contents came before" (steps: Lis
     match step {
       :add(index, number) => {
         line = line_for(names[index], "{number}", stope)
-        longer = with_line(report, line)
+        longer = with_line(report, :volumes(line))
         if seen.has(number) {
           expect longer == report
         } else {
@@ -194,12 +196,15 @@ test "a scan gets a line just if none with its contents came before" (steps: Lis
 
 test "a file that's named for another scan's hash doesn't pass for that scan" {
   line = line_for("a", "2", stope)
-  report = with_line(with_line(heading, line_for(line.hash, "1", stope)), line_for("a", "3", stope))
+  report = with_line(
+    with_line(heading, :volumes(line_for(line.hash, "1", stope))),
+    :volumes(line_for("a", "3", stope)),
+  )
   saved = report.replace("\n", each(LineEnd.all).characters)
-  expect with_line(saved, line).ends_with("\n{line.text}\n")
+  expect with_line(saved, :volumes(line)).ends_with("\n{line.text}\n")
 }
 
-fn compared(name: Str, scan: Str, plan_name: Str, plan: Str) -> Line {
+fn overbreak_line(name: Str, scan: Str, plan_name: Str, plan: Str) -> OverbreakLine {
   fit = Fit {
     name: plan_name,
     hash: hash_of(plan),
@@ -217,20 +222,21 @@ test "an overbreak line has the heading's columns" {
     == "file,plan,planned_m3,volume_m3,overbreak_m3,underbreak_m3,"
       + "overbreak_percent,underbreak_percent,unseen_percent,sha256,plan_sha256\n"
 
-  expect compared("=a", "1", "-p,2.obj", "2").text
+  expect overbreak_line("=a", "1", "-p,2.obj", "2").text
     == `"'=a","'-p,2.obj",20000.000,24000.123,5000.123,1000.000,25.0,5.0,20.7,`
       + "{hash_of("1")},{hash_of("2")}"
 }
 
 test "no names can break an overbreak line or shift its columns" (name: Text, plan_name: Text) {
-  [cells] = csv.rows(compared(name, "1", plan_name, "2").text, ',') else panic("a line is one row")
+  [cells] =
+    csv.rows(overbreak_line(name, "1", plan_name, "2").text, ',') else panic("a line is one row")
   expect cells.size == 11 and cells[2] == "20000.000"
 }
 
 test "an overbreak report that has gone gets its own heading again"
     with Fs, Disk, FileInfo, FileControl = FakeDisk.new() {
-  line = compared("a", "1", "p.obj", "2")
-  expect append("over.csv", line) and not append("over.csv", line)
+  line = overbreak_line("a", "1", "p.obj", "2")
+  expect append("over.csv", :overbreak(line)) and not append("over.csv", :overbreak(line))
   expect io.read_text("over.csv") == "{overbreak_heading}{line.text}\n"
 }
 
@@ -243,8 +249,8 @@ test "a scan and a plan get a line just if they haven't one together" (steps: Li
   for step in steps {
     match step {
       :add(index, scan, plan) => {
-        line = compared(names[index], "scan {scan}", "{names[9 - index]}.obj", "plan {plan}")
-        longer = with_line(report, line)
+        line = overbreak_line(names[index], "scan {scan}", "{names[9 - index]}.obj", "plan {plan}")
+        longer = with_line(report, :overbreak(line))
         if seen.has((scan, plan)) {
           expect longer == report
         } else {
@@ -262,10 +268,10 @@ test "a scan and a plan get a line just if they haven't one together" (steps: Li
 
 test "a plan that's named for a hash doesn't pass for another scan or plan" (dialect: Dialect) {
   (scan, plan) = each(("2", "p"), ("1", "q"))
-  earlier = compared("a", "1", "{hash_of(if scan == "2" { scan } else { plan })}.obj", "p")
-  line = compared("b", scan, "p.obj", plan)
-  saved = dialect.save(with_line(overbreak_heading, earlier))
-  expect with_line(saved, line).ends_with("\n{line.text}\n")
+  earlier = overbreak_line("a", "1", "{hash_of(if scan == "2" { scan } else { plan })}.obj", "p")
+  line = overbreak_line("b", scan, "p.obj", plan)
+  saved = dialect.save(with_line(overbreak_heading, :overbreak(earlier)))
+  expect with_line(saved, :overbreak(line)).ends_with("\n{line.text}\n")
 }
 
 // Names are made of these.
@@ -283,7 +289,7 @@ table Part   | spelling: Text {
 fn name_of(parts: [Part]) -> Text { parts.map(part => part.spelling).join("") }
 
 fn is_added_after(earlier: Line, line: Line, dialect: Dialect) -> Bool {
-  written = with_line(earlier.kind().first_line, earlier)
+  written = with_line(if earlier is :volumes(_) { heading } else { overbreak_heading }, earlier)
   report = each(written, dialect.save(written))
   with_line(report, line).size > report.size
 }
@@ -298,19 +304,27 @@ test "no file's name costs another scan or plan its line, in either report" (
   // README.md has this limit: a column in front makes a cell of a hash that begins a file's name.
   if dialect.numbers_the_rows and scan_parts.first() is some(:other_scan | :other_plan) { return }
 
-  expect is_added_after(line_for(name, "1", stope), line_for("b", "2", stope), dialect)
+  expect is_added_after(
+    :volumes(line_for(name, "1", stope)),
+    :volumes(line_for("b", "2", stope)),
+    dialect,
+  )
   (scan, plan) = each(("2", "p"), ("1", "q"), ("2", "q"))
   expect is_added_after(
-    compared(name, "1", plan_name, "p"),
-    compared("b", scan, "p.obj", plan),
+    :overbreak(overbreak_line(name, "1", plan_name, "p")),
+    :overbreak(overbreak_line("b", scan, "p.obj", plan)),
     dialect,
   )
 }
 
 test "nor does anything on either side of a hash in a plan's name" (dialect: Dialect) {
   around = [""] + Part.all.map(part => part.spelling)
-  earlier = compared("a", "1", "{each(around)}{hash_of("2")}{each(around)}.obj", "p")
-  expect is_added_after(earlier, compared("b", "2", "p.obj", "p"), dialect)
+  earlier = overbreak_line("a", "1", "{each(around)}{hash_of("2")}{each(around)}.obj", "p")
+  expect is_added_after(
+    :overbreak(earlier),
+    :overbreak(overbreak_line("b", "2", "p.obj", "p")),
+    dialect,
+  )
 }
 
 test "a name is only changed where a hash in it would look like a cell" {

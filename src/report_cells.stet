@@ -3,8 +3,8 @@ part of report
 
 const hash_size = 64
 
-pub fn line_for(name: Str, contents: [u8], void: Void) -> Line {
-  claim result.hash == codec.hex(sha256.sha256(contents)) and result.plan_hash is none
+pub fn line_for(name: Str, contents: [u8], void: Void) -> VolumeLine {
+  claim result.hash == codec.hex(sha256.sha256(contents))
 
   // These are the heading's columns.
   claim result.short_text
@@ -24,12 +24,11 @@ pub fn line_for(name: Str, contents: [u8], void: Void) -> Line {
   numbers = [void.volume, low.x, low.y, low.z, high.x, high.y, high.z].map(three_places)
   hash = codec.hex(sha256.sha256(contents))
   short_text = "{name_cell(name)},{numbers.join(",")},{hash}"
-  Line { hash, text: "{short_text},{void.unseen_percent.to_fixed(1)}", short_text }
+  VolumeLine { hash, text: "{short_text},{void.unseen_percent.to_fixed(1)}", short_text }
 }
 
-pub fn overbreak_line_for(name: Str, contents: [u8], void: Void, fit: Fit) -> Line {
+pub fn overbreak_line_for(name: Str, contents: [u8], void: Void, fit: Fit) -> OverbreakLine {
   claim result.hash == codec.hex(sha256.sha256(contents)) and result.plan_hash == fit.hash
-  claim result.short_text == result.text
   claim result.text
     == name_cell(name)
       + ",{name_cell(fit.name)}"
@@ -50,7 +49,7 @@ pub fn overbreak_line_for(name: Str, contents: [u8], void: Void, fit: Fit) -> Li
 
   figures = "{volumes.join(",")},{percents.join(",")}"
   text = "{name_cell(name)},{name_cell(fit.name)},{figures},{hash},{fit.hash}"
-  Line { hash, plan_hash: fit.hash, text, short_text: text }
+  OverbreakLine { hash, plan_hash: fit.hash, text }
 }
 
 // Only the name goes through the writer, which would put quotes around negative coordinates.

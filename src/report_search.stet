@@ -6,19 +6,33 @@ fn is_listed(report: [u8], line: Line) -> Bool {
 }
 
 fn Line.is_repeat_of(self, row: [u8]) -> Bool {
-  claim result == is_about(row, @hash, @plan_hash)
+  claim result == is_about(row, self)
 
-  proof line_has_hash(row, @hash)
-  if not row.contains(@hash) { return false }
-  if @plan_hash is some(plan_hash) { return has_cell(row, @hash) and has_cell(row, plan_hash) }
-  [",", ";", "\t"].any(separator => {
-    row.contains("{separator}{@hash}") or row.contains("{separator}\"{@hash}")
+  match self {
+    :volumes(line) => has_cell_starting_with(row, line.hash)
+    :overbreak(line) => has_whole_cell(row, line.hash) and has_whole_cell(row, line.plan_hash)
+  }
+}
+
+const separators = [",", ";", "\t"]
+
+// In the report, the only name is in the first cell, and `name_cell` keeps any part of it from
+// looking like a later one. So a later cell that begins with the hash is the scan's own, whatever
+// someone has typed after it.
+fn has_cell_starting_with(row: [u8], hash: Str) -> Bool {
+  proof row_has_hash(row, hash)
+  if not row.contains(hash) { return false }  // One quick search rules out nearly every row.
+  separators.any(separator => {
+    row.contains("{separator}{hash}") or row.contains("{separator}\"{hash}")
   })
 }
 
-// The whole cell has to match, since the second is a plan's name, which may begin with a hash.
-fn has_cell(row: [u8], hash: Str) -> Bool {
-  [",", ";", "\t"].any(separator => {
+// In the overbreak report, the second cell is a plan's name, which may begin with a hash. So there
+// the whole cell has to match. No plan's name can, as it ends in .obj.
+fn has_whole_cell(row: [u8], hash: Str) -> Bool {
+  proof row_has_hash(row, hash)
+  if not row.contains(hash) { return false }
+  separators.any(separator => {
     row.ends_with("{separator}{hash}")
       or row.contains("{separator}{hash}{separator}")
       or row.contains("{separator}\"{hash}\"")
