@@ -6,7 +6,7 @@ import ./plan_folder
 import ./report
 import ./scan { Defect, Scan }
 import ./strays
-import ./void
+import ./void { Void }
 
 pub data Intake {
   folders: Folders,
@@ -20,16 +20,17 @@ pub data Planning { plans: Path, overbreak: Path }
 
 pub type Comparison = not_asked | no_fit | fitted(Fit, has_new_line: Bool)
 
-// `stray_count` is none if strays weren't looked for.
+// What was learned of a scan that was archived, for the log.
+pub data Findings {
+  volume: F64,
+  unseen_percent: F64,
+  stray_count: Int?,  // It's none if strays weren't looked for.
+  has_new_line: Bool,
+  comparison: Comparison,
+}
+
 pub type Outcome =
-  | archived(
-    new_name: Text,
-    volume: F64,
-    unseen_percent: F64,
-    stray_count: Int?,
-    has_new_line: Bool,
-    Comparison,
-  )
+  | archived(new_name: Text, Findings)
   | rejected(new_name: Text, Defect)
   | in_use  // It's open for writing, or has changed since it was listed.
   | awaiting_trailer
@@ -123,8 +124,7 @@ pub fn Intake.take_in(self, arrival: Arrival, is_abandoned: Bool) -> Outcome {
   // Unless a file call fails, a file only stays if it's in use or may be unfinished.
   claim if succeeds {
     match result {
-      :archived(new_name, _, _, _, _, _) =>
-        Folders.move_out(destination: :archive) returned some(new_name)
+      :archived(new_name, _) => Folders.move_out(destination: :archive) returned some(new_name)
       :rejected(new_name, _) => Folders.move_out(destination: :rejects) returned some(new_name)
       :in_use => folders.is_at_rest returned false or folders.still_has returned false
       :awaiting_trailer => any io.read(path, _) returned contents {
@@ -145,20 +145,29 @@ pub fn Intake.take_in(self, arrival: Arrival, is_abandoned: Bool) -> Outcome {
 
   stray_count: Int? = if @should_despike { strays.remove(edit decoded) } else { none }
   measured = void.measure(decoded)
-  has_new_line = report.append(@report, :volumes(report.line_for(arrival.name, contents, measured)))
-  var comparison = Comparison.not_asked
-  if @planning is some(planning) {
-    comparison = :no_fit
-    if planning.best_fit(decoded, measured.volume) is some(fit) {
-      line = report.overbreak_line_for(arrival.name, contents, measured, fit)
-      comparison = :fitted(fit, report.append(planning.overbreak, :overbreak(line)))
-    }
-  }
+  line = report.line_for(arrival.name, contents, measured)
+  has_new_line = report.append(@report, :volumes(line))
+  comparison = @compare_with_plans(arrival.name, contents, decoded, measured)
 
   new_name = @folders.move_out(arrival, :archive, contents) else return :in_use
-  :archived(
-    new_name, measured.volume, measured.unseen_percent, stray_count, has_new_line, comparison,
-  )
+  Void { volume, unseen_percent, .. } = measured
+  :archived(new_name, Findings { volume, unseen_percent, stray_count, has_new_line, comparison })
+}
+
+// Saves the scan's line in the overbreak report, if a plan fits it.
+fn Intake.compare_with_plans(
+  self,
+  name: Str,
+  contents: [u8],
+  scan: Scan,
+  measured: Void,
+) -> Comparison {
+  proved require 0.0 <= measured.volume <= 1e59
+
+  planning = @planning else return :not_asked
+  fit = planning.best_fit(scan, measured.volume) else return :no_fit
+  line = report.overbreak_line_for(name, contents, measured, fit)
+  :fitted(fit, report.append(planning.overbreak, :overbreak(line)))
 }
 
 fn Planning.best_fit(self, scan: Scan, volume: F64) -> Fit? {

@@ -20,9 +20,20 @@ fn take_again(name: Str, is_abandoned: Bool = false) -> Outcome {
   intake.take_in(Arrival { name, stat }, is_abandoned)
 }
 
+// What's found of a new scan with no blind spot, when neither strays nor plans are looked for.
+fn whole_scan_of(volume: F64) -> Findings {
+  Findings {
+    volume,
+    unseen_percent: 0.0,
+    stray_count: none,
+    has_new_line: true,
+    comparison: :not_asked,
+  }
+}
+
 test "each scan's line is written before its file moves" {
-  expect take_file("a", octahedron_file(3000)) == :archived("a", 36.0, 0.0, none, true, :not_asked)
-  expect take_file("b", octahedron_file(6000)) == :archived("b", 288.0, 0.0, none, true, :not_asked)
+  expect take_file("a", octahedron_file(3000)) == :archived("a", whole_scan_of(36.0))
+  expect take_file("b", octahedron_file(6000)) == :archived("b", whole_scan_of(288.0))
   expect volumes_in(io.read_text("report.csv")) == ["a 36.000", "b 288.000"]
   expect Fs.files["archive/a"] == octahedron_file(3000)
   expect Fs.files.keys().sorted() == ["archive/a", "archive/b", "report.csv"]
@@ -80,14 +91,13 @@ test "a scan that couldn't be moved isn't reported again" {
   }
 
   expect take_file("a", octahedron_file(3000)) fails io.Error { reason: :denied, .. }
-  expect take_again("a") == :archived("a", 36.0, 0.0, none, false, :not_asked)
+  expect take_again("a") == :archived("a", Findings { ..whole_scan_of(36.0), has_new_line: false })
   expect volumes_in(io.read_text("report.csv")) == ["a 36.000"]
 }
 
 test "two scans with one name are both reported and kept" {
-  expect take_file("a", octahedron_file(3000)) == :archived("a", 36.0, 0.0, none, true, :not_asked)
-  expect take_file("a", octahedron_file(6000))
-    == :archived("a.2", 288.0, 0.0, none, true, :not_asked)
+  expect take_file("a", octahedron_file(3000)) == :archived("a", whole_scan_of(36.0))
+  expect take_file("a", octahedron_file(6000)) == :archived("a.2", whole_scan_of(288.0))
   expect volumes_in(io.read_text("report.csv")) == ["a 36.000", "a 288.000"]
 }
 

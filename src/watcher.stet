@@ -5,7 +5,8 @@ import system
 import tasks
 import unix
 import ./folders { Arrival }
-import ./intake { Comparison, Intake }
+import ./intake { Intake }
+import ./messages
 
 // Time passing sends no event, and nor does a write from another machine to a network share.
 const sweep_interval = 2s
@@ -77,43 +78,14 @@ fn Watcher.try_file(self, arrival: Arrival, unchanged_since: MonotonicTime) -> M
 
   // One file's trouble mustn't hold up the others, and a full disk may have room again later.
   outcome = @intake.take_in(arrival, is_abandoned) catch e {
-    if not tasks.is_canceled() {
-      Log.line("{arrival.name}: {e}; trying again in {retry_delay}")
-    }
-
+    if not tasks.is_canceled() { messages.log_failure(arrival.name, e, retry_delay) }
     return now + retry_delay
   }
 
+  messages.log_outcome(arrival.name, outcome, @settle)
   match outcome {
-    :archived(new_name, volume, unseen_percent, stray_count, has_new_line, comparison) => {
-      (size, share) = (volume.to_fixed(3), unseen_percent.to_fixed(1))
-      strays: LogLine = if stray_count is some(count) { "strays: {count}; " } else { "" }
-      remark: LogLine = if has_new_line { "" } else { "already in the report; " }
-      notes: LogLine = "{strays}{remark}{describe(comparison)}"
-      Log.line("{arrival.name}: {size} m3; {share}% unseen; {notes}archived as {new_name}")
-      none
-    }
-    :rejected(new_name, defect) => {
-      Log.line("{arrival.name}: {defect}; rejected as {new_name}")
-      none
-    }
-    :awaiting_trailer => {
-      Log.line("{arrival.name}: no trailer yet; waiting {@settle} for more")
-      abandoned_at
-    }
+    :archived(_, _) | :rejected(_, _) => none
+    :awaiting_trailer => abandoned_at
     :in_use => now
-  }
-}
-
-fn describe(comparison: Comparison) -> LogLine {
-  match comparison {
-    :not_asked => ""
-    :no_fit => "no plan fits; "
-    :fitted(fit, has_new_line) => {
-      (over, under) = (fit.overbreak.to_fixed(3), fit.underbreak.to_fixed(3))
-      planned: LogLine = "plan {fit.name} of {fit.planned.to_fixed(3)} m3"
-      remark: LogLine = if has_new_line { "" } else { "already in the overbreak report; " }
-      "{planned}; {over} m3 overbreak; {under} m3 underbreak; {remark}"
-    }
   }
 }
