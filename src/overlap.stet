@@ -32,6 +32,7 @@ pub fn Overlap.add(edit self, triangle: Triangle) {
   }
 }
 
+// It's negative where one solid points in and the other out.
 pub fn Overlap.volume(self) -> F64 { @total + shared_volume(@cones, @batch) }
 
 // A solid that's kept whole, to be compared with many others. Each of those only costs about as
@@ -43,8 +44,8 @@ pub fn Index.new(solid: [Triangle], apex: Point) -> Index {
   Index { apex, levels: levels_over(triangles), triangles }
 }
 
-// It's negative where one solid points in and the other out.
-pub fn Index.volume_shared_with(self, other: [Triangle]) -> F64 {
+// It has the same sign as `Overlap.volume`.
+pub fn Index.signed_volume_shared_with(self, other: [Triangle]) -> F64 {
   Overlap.new(other, @apex).cones.sum(cone => cone.volume_below(@levels, 0, @triangles))
 }
 
@@ -107,8 +108,8 @@ const spread_bits: List<Int> = List.filled_by(256, byte => {
 // Adds up what's shared under the nodes that begin at `first` in the last of these levels. If
 // there's no level, they're triangles.
 fn Cone.volume_below(self, levels: [List<Node>], first: Size, triangles: [Triangle]) -> F64 {
-  nodes = levels.last()
-    else return triangles[first..].first_items(branches).sum(each => @volume_shared_with(each))
+  nodes = levels.last() else return triangles[first..].first_items(branches)
+    .sum(each => @signed_volume_shared_with(each))
 
   var total = 0.0
   for node in nodes[first..].first_items(branches) {
@@ -152,7 +153,7 @@ fn sum_of_products(a: Point, b: Point, c: Point) -> F64 {
 }
 
 // Returns the volume that's also in the tetrahedron under this triangle, with both their signs.
-fn Cone.volume_shared_with(self, triangle: Triangle) -> F64 {
+fn Cone.signed_volume_shared_with(self, triangle: Triangle) -> F64 {
   @sign * sum_in_front(triangle, @sides[0], 0.0, first => {
     sum_in_front(first, @sides[1], 0.0, second => {
       sum_in_front(second, @sides[2], 0.0, part => @volume_under(part))

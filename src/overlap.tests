@@ -73,7 +73,8 @@ test "the tree finds every pair that shares anything" (slices: [u8; 2], places: 
   [x, y, z, w] = places.map(place => F64(place % 30) / 10.0) else panic("there are four")
   cones = ball(vec3(x, y, 0.0), 2.0, 3 + Int(slices[0]) % 6).filter_map(cone_of)
   triangles = ball(vec3(0.0, z, w), 2.5, 3 + Int(slices[1]) % 12)
-  every_pair = cones.sum(cone => triangles.sum(triangle => cone.volume_shared_with(triangle)))
+  every_pair =
+    cones.sum(cone => triangles.sum(triangle => cone.signed_volume_shared_with(triangle)))
   expect (shared_volume(cones, triangles) - every_pair).abs() < 1e-10
 }
 

@@ -7,7 +7,7 @@ import ./overlap { Index, Overlap }
 import ./solid { Frame, Triangle }
 import ./surface { Point }
 
-part plan_pieces
+part plan_bodies, plan_pieces
 
 pub const max_file_size = 20_000_000
 const max_coordinate = 1e9
