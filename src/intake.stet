@@ -6,7 +6,7 @@ import ./plan_folder
 import ./report
 import ./scan { Defect, Scan }
 import ./strays
-import ./void { Void }
+import ./void { Void, max_total }
 
 pub data Intake {
   folders: Folders,
@@ -162,7 +162,7 @@ fn Intake.compare_with_plans(
   scan: Scan,
   measured: Void,
 ) -> Comparison {
-  proved require 0.0 <= measured.volume <= 1e59
+  proved require 0.0 <= measured.volume <= max_total
 
   planning = @planning else return :not_asked
   fit = planning.best_fit(scan, measured.volume) else return :no_fit
@@ -171,7 +171,7 @@ fn Intake.compare_with_plans(
 }
 
 fn Planning.best_fit(self, scan: Scan, volume: F64) -> Fit? {
-  proved require 0.0 <= volume <= 1e59
+  proved require 0.0 <= volume <= max_total
   claim if succeeds and result is some(fit) { fit.volume == volume and overbreak.is_balanced(fit) }
 
   // There's no answer unless the plans were read.

@@ -7,7 +7,7 @@ import ./plan { Plan }
 import ./scan { Scan }
 import ./solid { Triangle }
 import ./surface { Surface }
-import ./void
+import ./void { max_total }
 
 pub data PlanFile { name: Text, hash: Text, plan: Plan }
 
@@ -20,18 +20,18 @@ pub fn Fit.percent(self, part: F64) -> F64 { part / @planned * 100.0 }
 // A void, to compare with plans. `reach` is the box of its whole surface, which filled-in readings
 // may take past the box in the report.
 pub type Cavity { surface: Surface, pub readonly volume: F64, reach: Bounds<F64> }
-  claim 0.0 <= @volume <= 1e59
+  claim 0.0 <= @volume <= max_total
 
 // `volume` is the one that was measured for the report.
 pub fn Cavity.of(scan: Scan, volume: F64) -> Cavity {
-  proved require 0.0 <= volume <= 1e59
+  proved require 0.0 <= volume <= max_total
   claim result.volume == volume
 
   Cavity.within(Surface.of(scan), volume)
 }
 
 fn Cavity.within(take surface: Surface, volume: F64) -> Cavity {
-  proved require 0.0 <= volume <= 1e59
+  proved require 0.0 <= volume <= max_total
   claim result.volume == volume
 
   var reach = Bounds.empty<F64>()
@@ -71,7 +71,7 @@ fn Cavity.shared_with(self, plan: Plan) -> F64 {
 
 // Returns the position of the plan to take, given the volume that each shares with the void.
 fn choose(files: [PlanFile], shared: [F64], volume: F64) -> Size? {
-  proved require shared.size == files.size, 0.0 <= volume <= 1e59
+  proved require shared.size == files.size, 0.0 <= volume <= max_total
   claim is_best_of(files.size, result, files, shared, volume)
 
   var best: Size? = none
@@ -97,15 +97,20 @@ fn fits(shared: F64, planned: F64, volume: F64) -> Bool {
 
 // Returns the shared volume as a percentage of all that's in the plan or the void, in thousandths.
 fn match_of(shared: F64, planned: F64, volume: F64) -> F64 {
-  proved require shared >= 0.0, 0.999 <= planned <= 1e59, 0.0 <= volume <= 1e59
+  proved require shared >= 0.0,
+    plan.least_volume <= planned <= max_total,
+    0.0 <= volume <= max_total
   claim result >= 0.0 and result == rounded_match(shared, planned, volume)
 
-  both = inside(shared, planned, volume)
+  both = capped_shared_volume(shared, planned, volume)
   (both / (planned + volume - both) * 100_000.0).round()
 }
 
-// Rounding can take the shared volume just past one that lies wholly inside the other.
-fn inside(shared: F64, planned: F64, volume: F64) -> F64 { min(shared, min(planned, volume)) }
+// Returns the shared volume, but no more than is in the plan or the void. Rounding can take it just
+// past one that lies wholly inside the other.
+fn capped_shared_volume(shared: F64, planned: F64, volume: F64) -> F64 {
+  min(shared, min(planned, volume))
+}
 
 fn is_better(score: F64, name: Str, other_score: F64, other_name: Str) -> Bool {
   if score != other_score { return score > other_score }
@@ -113,11 +118,11 @@ fn is_better(score: F64, name: Str, other_score: F64, other_name: Str) -> Bool {
 }
 
 fn fit_of(file: PlanFile, shared: F64, volume: F64) -> Fit {
-  proved require 0.0 <= volume <= 1e59, shared >= 0.0
+  proved require 0.0 <= volume <= max_total, shared >= 0.0
   claim is_balanced(result)
 
   planned = file.plan.volume
-  both = inside(shared, planned, volume)
+  both = capped_shared_volume(shared, planned, volume)
   Fit {
     name: file.name,
     hash: file.hash,
@@ -136,7 +141,7 @@ pub spec fn is_balanced(fit: Fit) -> Bool {
       <= 1e-14 * (fit.planned + fit.volume)
 }
 
-// The ticket's rule, for the first `count` of the files.
+// Whether `best` is the one to take among the first `count` of the files, by the rule in README.md.
 spec fn is_best_of(count: Int, best: Size?, files: [PlanFile], shared: [F64], volume: F64) -> Bool {
   if not (count <= files.size and count <= shared.size) { return false }
   at = best else return every i in 0..count { not is_fit(shared[i], files[i].plan.volume, volume) }
@@ -164,7 +169,7 @@ spec fn is_fit(shared: F64, planned: F64, volume: F64) -> Bool {
 
 // Any of the rings may be rotated, and not a bit changes in which plans are kept or in the result.
 pub proof fn rotation_changes_no_fit(scan: Scan, rotated: Scan, steps: [Int], volume: F64) {
-  require rotated.header == scan.header, 0.0 <= volume <= 1e59
+  require rotated.header == scan.header, 0.0 <= volume <= max_total
   require rotated.rings.size == scan.rings.size, steps.size == scan.rings.size
   require every i, ring in scan.rings { void.is_rotation(ring, rotated.rings[i], steps[i]) }
 

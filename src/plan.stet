@@ -6,6 +6,7 @@ import extra/space/bvh
 import ./overlap { Index, Overlap }
 import ./solid { Frame, Triangle }
 import ./surface { Point }
+import ./void
 
 part plan_bodies, plan_pieces
 
@@ -16,9 +17,12 @@ const min_volume = 1.0
 // In cubic meters. A volume that's this close to a limit counts as on it, since it was rounded.
 pub const rounding = 1e-6
 
+// No plan that's used is smaller, even with rounding. So a percentage of one is always a number.
+pub const least_volume = 0.999
+
 // The prover can't follow the sum, so this is checked as a plan is made. No file comes near the
 // top.
-type PlannedVolume = F64 where 0.999 <= it <= 1e59
+type PlannedVolume = F64 where least_volume <= it <= void.max_total
 
 // The triangles point out, whichever way they did in the file.
 pub type Plan {

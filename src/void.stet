@@ -11,8 +11,15 @@ pub data Void { volume: F64, bounds: Bounds<F64>, unseen_percent: F64 }
 // In square meters. A surface with less area than this counts as wholly unseen.
 const min_area = 1.0
 
+// These two are for the proofs, and no real void comes near them. No triangle adds more than
+// `max_part` to a volume or an area, since its corners are within 2e13 m of the origin. At
+// `max_total`, floats are 1.1e43 apart, so adding a part rounds back down to the same total. No sum
+// can pass it, then, however many triangles there are, and so none is infinite.
+const max_part = 1e41
+pub const max_total = 1e59
+
 pub fn measure(scan: Scan) -> Void {
-  claim 0.0 <= result.volume <= 1e59
+  claim 0.0 <= result.volume <= max_total
   claim 0.0 <= result.unseen_percent <= 100.0
   claim identical(result.bounds, Surface.of(scan).bounds())
 
@@ -22,13 +29,13 @@ pub fn measure(scan: Scan) -> Void {
 // The scanner sees all of the surface, so the tetrahedra between it and the triangles fill the void
 // and don't overlap.
 fn enclosed_by(surface: Surface) -> Void {
-  claim 0.0 <= result.volume <= 1e59
+  claim 0.0 <= result.volume <= max_total
   claim 0.0 <= result.unseen_percent <= 100.0
   claim identical(result.bounds, surface.bounds())
 
   var volume = 0.0, seen = 0.0, unseen = 0.0
   surface.each_triangle((a, b, c, unseen_thirds) => {
-    invariant 0.0 <= volume <= 1e59 and 0.0 <= seen <= 1e59 and 0.0 <= unseen <= 1e59
+    invariant 0.0 <= volume <= max_total and 0.0 <= seen <= max_total and 0.0 <= unseen <= max_total
 
     volume = add_part(volume, tetrahedron_volume(surface.scanner(), a, b, c))
     third = triangle_area(a, b, c) / 3.0
@@ -39,16 +46,16 @@ fn enclosed_by(surface: Surface) -> Void {
   Void { volume, bounds: surface.bounds(), unseen_percent: percent_unseen(seen, unseen) }
 }
 
-// The total can't pass its bound however many parts there are, since there a sum rounds back down.
+// The comment on `max_total` says why this claim holds.
 fn add_part(total: F64, part: F64) -> F64 {
-  proved require 0.0 <= total <= 1e59, 0.0 <= part <= 1e41
-  claim 0.0 <= result <= 1e59
+  proved require 0.0 <= total <= max_total, 0.0 <= part <= max_part
+  claim 0.0 <= result <= max_total
 
   total + part
 }
 
 fn percent_unseen(seen: F64, unseen: F64) -> F64 {
-  proved require 0.0 <= seen <= 1e59, 0.0 <= unseen <= 1e59
+  proved require 0.0 <= seen <= max_total, 0.0 <= unseen <= max_total
   claim 0.0 <= result <= 100.0
 
   area = seen + unseen
@@ -68,7 +75,7 @@ fn triangle_area(a: Point, b: Point, c: Point) -> F64 {
 
 fn tetrahedron_volume(apex: Point, a: Point, b: Point, c: Point) -> F64 {
   proved require is_within(apex, 2e13), is_within(a, 2e13), is_within(b, 2e13), is_within(c, 2e13)
-  claim 0.0 <= result <= 1e41
+  claim 0.0 <= result <= max_part
 
   (a - apex).dot((b - apex).cross(c - apex)).abs() / 6.0
 }
