@@ -27,13 +27,7 @@ pub fn Cavity.of(scan: Scan, volume: F64) -> Cavity {
   proved require 0.0 <= volume <= max_total
   claim result.volume == volume
 
-  Cavity.within(Surface.of(scan), volume)
-}
-
-fn Cavity.within(take surface: Surface, volume: F64) -> Cavity {
-  proved require 0.0 <= volume <= max_total
-  claim result.volume == volume
-
+  surface = Surface.of(scan)
   var reach = Bounds.empty<F64>()
   surface.each_triangle((a, b, c, _) => { reach = reach.union(Triangle { a, b, c }.bounds()) })
   Cavity { surface, volume, reach }

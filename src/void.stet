@@ -18,21 +18,14 @@ const min_area = 1.0
 const max_part = 1e41
 pub const max_total = 1e59
 
+// The scanner sees all of the surface, so the tetrahedra between it and the triangles fill the void
+// and don't overlap.
 pub fn measure(scan: Scan) -> Void {
   claim 0.0 <= result.volume <= max_total
   claim 0.0 <= result.unseen_percent <= 100.0
   claim identical(result.bounds, Surface.of(scan).bounds())
 
-  enclosed_by(Surface.of(scan))
-}
-
-// The scanner sees all of the surface, so the tetrahedra between it and the triangles fill the void
-// and don't overlap.
-fn enclosed_by(surface: Surface) -> Void {
-  claim 0.0 <= result.volume <= max_total
-  claim 0.0 <= result.unseen_percent <= 100.0
-  claim identical(result.bounds, surface.bounds())
-
+  surface = Surface.of(scan)
   var volume = 0.0, seen = 0.0, unseen = 0.0
   surface.each_triangle((a, b, c, unseen_thirds) => {
     invariant 0.0 <= volume <= max_total and 0.0 <= seen <= max_total and 0.0 <= unseen <= max_total
